@@ -1,0 +1,19 @@
+# Notes
+
+## Open questions about the spec
+- **Is a lot that's named as both parents selfed?** It could also be two plants of that lot. It's
+  read as selfing, and a breeder writes `sib` for the other meaning.
+- **Does the first cross count in a run of backcrosses?** It doesn't. Donor × R, and then three more
+  crosses to R, is drawn as one cross and a run of 3 generations, as in the usual "BC3".
+- **What if the recurrent parent bears the seed in only some generations of a run?** One step can't
+  have the seed parent on the left for both directions, so the run is split where they change.
+- **Which year does a winter belong to?** The one in which it begins, so it follows that autumn.
+
+## Rules that must always hold
+1. The parent that bore the seed is on the left of every cross.
+2. A folded run says exactly how many generations it stands for.
+3. A lot that's used anywhere else in the chart is never hidden in a run.
+4. Pollen that I don't know is never shown as selfing.
+5. Every ancestor of my lot is drawn or counted in a run, and no other lot is.
+6. Each lot is in its own season's row, below its parents, and nothing covers it.
+7. A notebook that contradicts itself is refused, with the line to mend, and is never overwritten.
