@@ -1,0 +1,74 @@
+const header = "lot,season,seed parent,pollen parent,note\n"
+
+fn mistakes_in(text: Str) -> List<Text> {
+  _ = read_all(text) catch e {
+    return e.all.map(mistake => "{mistake.line}: {mistake.message}")
+  }
+
+  []
+}
+
+test "a row gives a lot, its season, its parents and a note" {
+  expect read_all(header + "F1, 2020 ,Big  Red,Wild,\"tall,\nlate\"") == [
+    Entry {
+      line: 2,
+      name: "F1",
+      season: season.parse("2020"),
+      parents: Parents { seed: "Big Red", pollen: :lot("Wild") },
+      note: "tall, late",
+    },
+  ]
+}
+
+test "a founder needs only a name" {
+  row = each("Wild", "Wild,,,", "Wild,,?,?", "Wild,,,,,,")
+  expect read_all(header + row)
+    == [Entry { line: 2, name: "Wild", season: none, parents: none, note: "" }]
+}
+
+test "every way to say that the pollen isn't known" {
+  pollen = each("", ",", ", ", ",?", ",OP", ",open", ",Unknown")
+  expect read_all(header + "B,2020,A" + pollen)[0].parents
+    == Parents { seed: "A", pollen: :unknown }
+}
+
+test read_pollen {
+  "Self"    => :own
+  "SIB"     => :sib
+  "Selfish" => :lot("Selfish")
+}
+
+test "a spreadsheet's export is read, whatever its separator and the order of its columns" {
+  text = "\u{feff}Pollen_Parent,Bed,LOT,Seed-parent,Season\r\n,,,,\r\nP,7,C,S,2020\r\n"
+  entries = read_all(text.replace(",", each(",", ";", "\t")))
+  expect entries.size == 1 and entries[0].line == 3 and entries[0].name == "C"
+  expect entries[0].parents == Parents { seed: "S", pollen: :lot("P") }
+}
+
+test "a header needs each column once" {
+  expect mistakes_in("lot,season,seed parent\nA") == [`1: the header has no "pollen parent" column`]
+  expect mistakes_in("lot," + header) == [`1: the header has more than one "lot" column`]
+}
+
+test "every row's mistake is reported" {
+  rows = """
+    ,2020,A,B
+    Self
+    C,,A,B
+    D,soon,A,B
+    E,2020,,B
+    F,2020,?,self
+    G,2020,A,B,tall, late
+    H,2020,"A
+    """
+  expect mistakes_in(header + rows) == [
+    "2: the lot has no name",
+    `3: "Self" is a word for a kind of pollen, so it can't name a lot`,
+    `4: "C" has parents, so it needs a season`,
+    `5: "soon" isn't a season such as 2021, 2021 spring or 2021-2`,
+    "6: the seed parent has to be the name of a lot",
+    "7: the seed parent has to be the name of a lot",
+    "8: the row has more cells than the header (is a comma unquoted?)",
+    "9: a quote isn't closed",
+  ]
+}
