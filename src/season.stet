@@ -14,6 +14,9 @@ pub data Season {
 // Seasons compare by this, so that "fall 2021" and "2021 autumn" are the same one.
 pub fn Season.order(self) -> (Int, Int) { (@year, @part) }
 
+// A founder with no date comes before every season.
+pub fn order_of(season: Season?) -> (Int, Int) { season?.order() else (-1, 0) }
+
 const separators = ascii_set(" -/")
 
 // Reads "2021", "2021 spring", "Spring 2021" or "2021-2".

@@ -1,6 +1,6 @@
-fn order_of(label: Str) -> (Int, Int)? { (try parse(label)).order() }
+fn parsed_order(label: Str) -> (Int, Int)? { (try parse(label)).order() }
 
-test order_of {
+test parsed_order {
   "2021"        => (2021, 0)
   "2021 spring" => (2021, 1)
   "Summer 2021" => (2021, 2)

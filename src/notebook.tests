@@ -1,0 +1,67 @@
+const header = "lot,season,seed parent,pollen parent\n"
+
+fn history(rows: Str, name: Str) -> List<Lot> {
+  (parse(header + rows).history_of(name) else panic("the test names one of its lots")).lots
+}
+
+fn mistakes_in(rows: Str) -> List<Text> {
+  _ = parse(header + rows) catch e { return e.all.map(each => "{each.line}: {each.message}") }
+  []
+}
+
+test "a history has just the lot and its ancestors, oldest first" {
+  rows = """
+    F3,2023,F2,self
+    F2,2022,F1,self
+    Cousin,2022,F1,Other
+    F1,2021 spring,B,A
+    B,2021
+    A
+    Other
+    """
+  lots = history(rows, "F2")
+  expect lots.map(lot => lot.name) == ["A", "B", "F1", "F2"]
+  expect lots.map(lot => lot.origin) == [:founder, :founder, :cross(1, 0), :selfed(2)]
+}
+
+test "a parent comes first within a season too" {
+  expect history("C,2020,B,self\nB,2020,A,self\nA,2020", "C").map(lot => lot.name)
+    == ["A", "B", "C"]
+}
+
+fn origin_with_pollen(pollen: Str) -> Origin { history("A\nB,2020,A,{pollen}", "B")[1].origin }
+
+test origin_with_pollen {
+  "self" => :selfed(0)
+  "a"    => :selfed(0)
+  "sib"  => :cross(0, 0)
+  ""     => :open(0)
+  "?"    => :open(0)
+}
+
+test "a name is found whatever its case and spacing" {
+  expect history("Cœur de Bœuf", " CŒUR  de bœuf ")[0].name == "Cœur de Bœuf"
+  expect parse(header + "A").history_of("B") is none
+}
+
+test "entries that contradict each other are refused" {
+  rows = """
+    A,2021 summer
+    a
+    B,2022,A,Typo
+    C,2021 spring,A,self
+    D,2021-3
+    """
+  expect mistakes_in(rows) == [
+    `3: "a" is already on line 2`,
+    `4: the parent "Typo" has no row of its own`,
+    `5: the parent "A" is from a later season, 2021 summer`,
+    `6: "2021-3" and "2021 summer" can't be put in order, so use names or numbers`,
+  ]
+}
+
+test "a lot can't be its own ancestor" {
+  expect mistakes_in("A,2020,A,self") == ["2: a lot is its own ancestor: A from A"]
+  expect mistakes_in("X\nA,2020,X,B\nB,2020,A,?")
+    == ["3: a lot is its own ancestor: A from B from A"]
+}

@@ -1,0 +1,41 @@
+// One lot's history: the lot and all of its ancestors.
+import ./season { Season }
+
+// Where a lot's seed came from. Parents are given by their positions in a list of lots.
+pub type Origin =
+  | founder
+  | selfed(parent: Int)
+  | open(seed: Int)                // The pollen parent isn't known.
+  | cross(seed: Int, pollen: Int)  // The two are the same lot if the plants were siblings.
+
+pub data Lot { name: Text, season: Season?, origin: Origin, note: Text = "" }
+
+// The lots are in order of season, and the chosen one is last.
+pub data Pedigree { lots: List<Lot> }
+  where lots.size > 0, every id, lot in lots { lot.origin.has_parents_before(id) }
+
+pub fn Origin.has_parents_before(self, id: Int) -> Bool {
+  match self {
+    :founder => true
+    :selfed(parent) | :open(parent) => 0 <= parent < id
+    :cross(seed, pollen) => 0 <= seed < id and 0 <= pollen < id
+  }
+}
+
+// The known parents, with the one that bore the seed first.
+pub fn Origin.parents(self) -> List<Int> {
+  match self {
+    :founder => []
+    :selfed(parent) | :open(parent) => [parent]
+    :cross(seed, pollen) => [seed, pollen]
+  }
+}
+
+pub fn Origin.renumbered(self, new_ids: [Int]) -> Origin {
+  match self {
+    :founder => :founder
+    :selfed(parent) => :selfed(new_ids[parent])
+    :open(seed) => :open(new_ids[seed])
+    :cross(seed, pollen) => :cross(new_ids[seed], new_ids[pollen])
+  }
+}
