@@ -5,6 +5,7 @@ import system
 import ./entry { Mistake }
 import ./notebook
 import ./outline
+import ./scheme
 
 // Charts the history of one seed lot in a crossing notebook.
 data Options {
@@ -41,7 +42,7 @@ fn run(options: Options) {
 
   book = notebook.parse(text) catch e { fail Failure.mistakes(e.all) }
   history = book.history_of(options.lot) else fail Failure.no_such_lot
-  output = outline.render(history)
+  output = outline.render(scheme.condense(history))
   io.save_or_print(options.out?.path(), add => add(output)) catch e {
     fail Failure.write_failed("{e}")
   }

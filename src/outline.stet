@@ -1,30 +1,39 @@
-// A lot's history as plain text, with a line for each lot under its season.
+// A scheme as plain text, with a line for each step under its season.
 import printf
-import ./pedigree { Lot, Pedigree }
+import ./pedigree { Lot }
+import ./scheme { Run, Scheme, Step }
 import ./season
 
-pub fn render(history: Pedigree) -> Text {
+pub fn render(scheme: Scheme) -> Text {
   var lines = List<Text>()
   var current: (Int, Int)? = none
-  for lot in history.lots {
+  for id, lot in scheme.lots {
+    step = scheme.steps[id] else continue
     if current != season.order_of(lot.season) {
       current = season.order_of(lot.season)
       lines.push(lot.season?.label else "Undated")
     }
 
     note = if lot.note.is_empty() { "" } else { "  ({lot.note})" }
-    lines.push("  {lot.name} = {describe(history.lots, lot)}{note}")
+    lines.push("  {lot.name} = {describe(scheme.lots, step)}{note}")
   }
 
   lines.map(line => printf.replace_control_chars(line) + "\n").join("")
 }
 
-fn describe(lots: [Lot], lot: Lot) -> Text {
-  match lot.origin {
+fn describe(lots: [Lot], step: Step) -> Text {
+  match step {
     :founder => "founder"
-    :selfed(parent) => "{lots[parent].name} selfed"
     :open(seed) => "{lots[seed].name} × unknown pollen"
     :cross(seed, pollen) if seed == pollen => "{lots[seed].name} × its sibling"
     :cross(seed, pollen) => "{lots[seed].name} × {lots[pollen].name}"
+    :run(run) => describe_run(lots, run)
   }
+}
+
+fn describe_run(lots: [Lot], run: Run) -> Text {
+  action = "{lots[run.start].name} selfed"
+  hidden = run.made[1..].reversed().map(id => lots[id].name).join(", ")
+  through = if hidden.is_empty() { "" } else { ", through {hidden}" }
+  "{action} for {run.generations().with_noun("generation", "generations")}{through}"
 }

@@ -1,0 +1,60 @@
+import ./helpers
+import ./outline
+
+// The outline's lines for the lots that aren't founders.
+fn steps_to(name: Str, rows: Str) -> List<Text> {
+  outline.render(helpers.scheme_of("A\nB\nC\n{rows}", name))
+    .lines()
+    .filter(line => line.starts_with(" ") and not line.ends_with("founder"))
+    .map(line => "{line.trim()}")
+}
+
+const selfed_line = """
+  F1,2019,A,B
+  F2,2020,F1,self
+  F3,2021,F2,F2
+  F4,2022,F3,self
+  F5,2023,F4,self
+
+  """
+
+test "a run of selfing is one step, which counts its generations" {
+  expect steps_to("F5", selfed_line)
+    == ["F1 = A × B", "F5 = F1 selfed for 4 generations, through F2, F3, F4"]
+  expect steps_to("F2", selfed_line) == ["F1 = A × B", "F2 = F1 selfed for 1 generation"]
+}
+
+test "a lot that's used elsewhere in the chart splits its run" {
+  expect steps_to("X", selfed_line + "Y,2022,C,F3\nX,2024,F5,Y") == [
+    "F1 = A × B",
+    "F3 = F1 selfed for 2 generations, through F2",
+    "Y = C × F3",
+    "F5 = F3 selfed for 2 generations, through F4",
+    "X = F5 × Y",
+  ]
+}
+
+test "a use outside the chart doesn't split a run" {
+  expect steps_to("F5", selfed_line + "Y,2022,C,F3") == steps_to("F5", selfed_line)
+}
+
+test "two selfed sister lines keep the lot where they part" {
+  expect steps_to("X", selfed_line + "G4,2023,F3,self\nX,2024,F4,G4") == [
+    "F1 = A × B",
+    "F3 = F1 selfed for 2 generations, through F2",
+    "F4 = F3 selfed for 1 generation",
+    "G4 = F3 selfed for 1 generation",
+    "X = F4 × G4",
+  ]
+}
+
+test "unknown pollen and sibling crosses interrupt selfing, and are never folded" {
+  (pollen, shown) = each(("", "unknown pollen"), ("?", "unknown pollen"), ("sib", "its sibling"))
+  rows = "S1,2020,A,self\nO1,2021,S1,{pollen}\nO2,2022,O1,{pollen}\nS2,2023,O2,self"
+  expect steps_to("S2", rows) == [
+    "S1 = A selfed for 1 generation",
+    "O1 = S1 × {shown}",
+    "O2 = O1 × {shown}",
+    "S2 = O2 selfed for 1 generation",
+  ]
+}
