@@ -17,3 +17,10 @@
 5. Every ancestor of my lot is drawn or counted in a run, and no other lot is.
 6. Each lot is in its own season's row, below its parents, and nothing covers it.
 7. A notebook that contradicts itself is refused, with the line to mend, and is never overwritten.
+
+## Other rules
+- A cross is a backcross if one side is a parent of the other, or a parent of the cross that the other
+  was selfed from. A cross to a more distant ancestor is an ordinary cross.
+- A parent may be from the same season as its offspring, but not from a later one.
+- A year by itself comes before that year's named or numbered seasons.
+- A mistake anywhere in the notebook stops the chart, even if it's outside the chosen lot's history.

@@ -32,7 +32,15 @@ fn describe(lots: [Lot], step: Step) -> Text {
 }
 
 fn describe_run(lots: [Lot], run: Run) -> Text {
-  action = "{lots[run.start].name} selfed"
+  start = lots[run.start].name
+  action = match run.method {
+    :selfing => "{start} selfed"
+    :backcross(recurrent, :seed) =>
+      "{lots[recurrent].name} × {start}, backcrossed to {lots[recurrent].name}"
+    :backcross(recurrent, :pollen) =>
+      "{start} × {lots[recurrent].name}, backcrossed to {lots[recurrent].name}"
+  }
+
   hidden = run.made[1..].reversed().map(id => lots[id].name).join(", ")
   through = if hidden.is_empty() { "" } else { ", through {hidden}" }
   "{action} for {run.generations().with_noun("generation", "generations")}{through}"

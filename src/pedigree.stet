@@ -22,6 +22,14 @@ pub fn Origin.has_parents_before(self, id: Int) -> Bool {
   }
 }
 
+pub fn Origin.has_parent(self, id: Int) -> Bool {
+  match self {
+    :founder => false
+    :selfed(parent) | :open(parent) => parent == id
+    :cross(seed, pollen) => seed == id or pollen == id
+  }
+}
+
 // The known parents, with the one that bore the seed first.
 pub fn Origin.parents(self) -> List<Int> {
   match self {

@@ -1,8 +1,11 @@
 // Condenses a history, by folding each run of like generations into one counted step.
 import ./pedigree { Lot, Origin, Pedigree }
 
-// What's done to a line in each generation of a run.
-pub type Method = | selfing
+pub type Role = seed | pollen
+
+// What's done to a line in each generation of a run. The recurrent parent's role is part of it,
+// because one step can't show the seed parent on the left for crosses made in both directions.
+pub type Method = selfing | backcross(recurrent: Int, role: Role)
 
 // `made` has a lot for each generation, newest first. Only that first one is shown.
 pub data Run { method: Method, start: Int, made: List<Int> }
@@ -19,7 +22,7 @@ data Link { method: Method, previous: Int }
 pub fn Run.generations(self) -> Int { @made.size }
 
 pub fn condense(history: Pedigree) -> Scheme {
-  links = history.lots.map(lot => link_of(lot.origin))
+  links = find_links(history.lots)
   is_hidden = find_hidden(history.lots, links)
   var steps = List<Step?>()
   for id, lot in history.lots {
@@ -29,8 +32,36 @@ pub fn condense(history: Pedigree) -> Scheme {
   Scheme { lots: history.lots, steps }
 }
 
-fn link_of(origin: Origin) -> Link? {
-  if origin is :selfed(parent) { Link { method: :selfing, previous: parent } } else { none }
+fn find_links(lots: [Lot]) -> List<Link?> {
+  // For each lot, the nearest one in its line that wasn't selfed, which may be the lot itself.
+  var before_selfing = List<Int>(), links = List<Link?>()
+  for id, lot in lots {
+    links.push(link_of(lot.origin, lots, before_selfing))
+    before_selfing.push(if lot.origin is :selfed(parent) { before_selfing[parent] } else { id })
+  }
+
+  links
+}
+
+fn link_of(origin: Origin, lots: [Lot], before_selfing: [Int]) -> Link? {
+  match origin {
+    :selfed(parent) => Link { method: :selfing, previous: parent }
+    :cross(seed, pollen) if is_backcross(seed, pollen, lots, before_selfing) => Link {
+      method: :backcross(pollen, :pollen),
+      previous: seed,
+    }
+    :cross(seed, pollen) if is_backcross(pollen, seed, lots, before_selfing) => Link {
+      method: :backcross(seed, :seed),
+      previous: pollen,
+    }
+    :founder | :open(_) | :cross(_, _) => none
+  }
+}
+
+// Breeders often self a line between backcrosses, to find the plants with a recessive trait. So the
+// parents of the cross that it was selfed from count as its parents too.
+fn is_backcross(line: Int, mate: Int, lots: [Lot], before_selfing: [Int]) -> Bool {
+  lots[line].origin.has_parent(mate) or lots[before_selfing[line]].origin.has_parent(mate)
 }
 
 // A lot is hidden if its only use is to carry on the run that made it.

@@ -58,3 +58,50 @@ test "unknown pollen and sibling crosses interrupt selfing, and are never folded
     "S2 = O2 selfed for 1 generation",
   ]
 }
+
+const backcrossed_line = """
+  F1,2019,A,B
+  BC1,2020,F1,B
+  BC2,2021,BC1,B
+  BC3,2022,BC2,B
+
+  """
+
+test "a run of backcrosses is one step, which doesn't count the first cross" {
+  expect steps_to("BC3", backcrossed_line)
+    == ["F1 = A × B", "BC3 = F1 × B, backcrossed to B for 3 generations, through BC1, BC2"]
+}
+
+test "a run of backcrosses is split where the direction of the cross changes" {
+  expect steps_to("BC5", backcrossed_line + "BC4,2023,B,BC3\nBC5,2024,B,BC4") == [
+    "F1 = A × B",
+    "BC3 = F1 × B, backcrossed to B for 3 generations, through BC1, BC2",
+    "BC5 = B × BC3, backcrossed to B for 2 generations, through BC4",
+  ]
+}
+
+test "a lot that's used elsewhere splits a run of backcrosses" {
+  expect steps_to("X", backcrossed_line + "X,2023,BC3,BC1") == [
+    "F1 = A × B",
+    "BC1 = F1 × B, backcrossed to B for 1 generation",
+    "BC3 = BC1 × B, backcrossed to B for 2 generations, through BC2",
+    "X = BC3 × BC1",
+  ]
+}
+
+test "a cross to a new parent isn't a backcross, but the next one to it is" {
+  expect steps_to("Y", backcrossed_line + "X,2021,BC1,C\nY,2022,X,C") == [
+    "F1 = A × B",
+    "BC1 = F1 × B, backcrossed to B for 1 generation",
+    "X = BC1 × C",
+    "Y = X × C, backcrossed to C for 1 generation",
+  ]
+}
+
+test "backcrossing is recognized after selfing, and each has its own step" {
+  expect steps_to("Y", selfed_line + "X,2022,F3,A\nY,2023,X,A") == [
+    "F1 = A × B",
+    "F3 = F1 selfed for 2 generations, through F2",
+    "Y = F3 × A, backcrossed to A for 2 generations, through X",
+  ]
+}
