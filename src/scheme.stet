@@ -1,6 +1,8 @@
 // Condenses a history, by folding each run of like generations into one counted step.
 import ./pedigree { Lot, Origin, Pedigree }
 
+part proofs/scheme
+
 pub type Role = seed | pollen
 
 // What's done to a line in each generation of a run. The recurrent parent's role is part of it,
@@ -21,18 +23,111 @@ data Link { method: Method, previous: Int }
 
 pub fn Run.generations(self) -> Int { @made.size }
 
+// The parents that a step is drawn with. A run's are those of its first generation.
+pub fn Step.origin(self) -> Origin {
+  match self {
+    :founder => :founder
+    :open(seed) => :open(seed)
+    :cross(seed, pollen) => :cross(seed, pollen)
+    :run(run) => match run.method {
+      :selfing => :selfed(run.start)
+      :backcross(recurrent, :seed) => :cross(recurrent, run.start)
+      :backcross(recurrent, :pollen) => :cross(run.start, recurrent)
+    }
+  }
+}
+
+// Whether a lot with this origin was made by applying the method once to `previous`.
+spec fn is_generation(origin: Origin, method: Method, previous: Int) -> Bool {
+  match method {
+    :selfing => origin is :selfed(parent) and parent == previous
+    :backcross(recurrent, :seed) =>
+      origin is :cross(seed, pollen) and seed == recurrent and pollen == previous
+    :backcross(recurrent, :pollen) =>
+      origin is :cross(seed, pollen) and seed == previous and pollen == recurrent
+  }
+}
+
+// Whether the run's lots are an unbroken line from its start, each made by the run's method.
+spec fn is_unbroken(lots: [Lot], method: Method, start: Int, made: [Int]) -> Bool {
+  every at in 0..made.size {
+    0 <= made[at] < lots.size
+      and is_generation(
+        lots[made[at]].origin,
+        method,
+        if at + 1 < made.size { made[at + 1] } else { start },
+      )
+  }
+}
+
+spec fn tells_the_truth(lots: [Lot], id: Int, step: Step) -> Bool {
+  if step is :run(run) {
+    run.generations() == run.made.size
+      and run.made.size > 0
+      and run.made[0] == id
+      and is_unbroken(lots, run.method, run.start, run.made)
+  } else {
+    step.origin() == lots[id].origin
+  }
+}
+
+spec fn has_two_offspring(lots: [Lot], id: Int) -> Bool {
+  any first in 0..lots.size {
+    lots[first].origin.has_parent(id)
+      and any second in 0..first { lots[second].origin.has_parent(id) }
+  }
+}
+
 pub fn condense(history: Pedigree) -> Scheme {
+  claim result.lots == history.lots and result.steps.size == history.lots.size
+
+  // Each step has the notebook's parents in the notebook's roles, and a run's count is exact.
+  claim every id, step in result.steps {
+    if step is some(shown) { tells_the_truth(history.lots, id, shown) }
+  }
+
+  // The chosen lot is shown, and so is every lot that a step names.
+  claim result.steps[result.steps.size - 1] is not none
+  claim every step in result.steps {
+    every id in 0..result.steps.size {
+      if step is some(shown) and shown.origin().has_parent(id) { result.steps[id] is not none }
+    }
+  }
+
+  // A lot with two offspring in the history is never hidden.
+  claim every id in 0..history.lots.size {
+    if has_two_offspring(history.lots, id) { result.steps[id] is not none }
+  }
+
+  // A lot from unknown pollen is always shown as that.
+  claim every id, lot in history.lots {
+    if lot.origin is :open(seed) { result.steps[id] == Step.open(seed) }
+  }
+
   links = find_links(history.lots)
   is_hidden = find_hidden(history.lots, links)
   var steps = List<Step?>()
-  for id, lot in history.lots {
-    steps.push(if is_hidden[id] { none } else { step_for(id, lot.origin, links, is_hidden) })
+  for id in 0..history.lots.size {
+    invariant steps.size == id
+    invariant every done, step in steps {
+      if step is some(shown) {
+        not is_hidden[done]
+          and tells_the_truth(history.lots, done, shown)
+          and names_no_hidden_lot(shown, is_hidden)
+      } else {
+        is_hidden[done]
+      }
+    }
+
+    steps.push(if is_hidden[id] { none } else { step_for(id, history.lots, links, is_hidden) })
   }
 
   Scheme { lots: history.lots, steps }
 }
 
 fn find_links(lots: [Lot]) -> List<Link?> {
+  claim are_links_for(result, lots)
+
   // For each lot, the nearest one in its line that wasn't selfed, which may be the lot itself.
   var before_selfing = List<Int>(), links = List<Link?>()
   for id, lot in lots {
@@ -46,6 +141,7 @@ fn find_links(lots: [Lot]) -> List<Link?> {
 fn link_of(origin: Origin, lots: [Lot], before_selfing: [Int]) -> Link? {
   match origin {
     :selfed(parent) => Link { method: :selfing, previous: parent }
+    :cross(seed, pollen) if seed == pollen => none
     :cross(seed, pollen) if is_backcross(seed, pollen, lots, before_selfing) => Link {
       method: :backcross(pollen, :pollen),
       previous: seed,
@@ -66,33 +162,72 @@ fn is_backcross(line: Int, mate: Int, lots: [Lot], before_selfing: [Int]) -> Boo
 
 // A lot is hidden if its only use is to carry on the run that made it.
 fn find_hidden(lots: [Lot], links: [Link?]) -> List<Bool> {
-  var uses = List.filled(lots.size, 0), is_carried_on = List.filled(lots.size, false)
-  for id, lot in lots {
-    for parent in lot.origin.parents() { uses[parent] += 1 }
-    if links[id] is some(link) and links[link.previous]?.method == link.method {
-      is_carried_on[link.previous] = true
+  proved require are_links_for(links, lots)
+  proved require every id, lot in lots { lot.origin.has_parents_before(id) }
+  claim result.size == lots.size
+  claim every id, is_hidden in result {
+    if is_hidden { is_inside_run(lots, links, id) }
+  }
+
+  offspring = find_offspring(lots)
+  List.filled_by(lots.size, id => {
+    offspring[id] is :one(child)
+      and links[id] is some(link)
+      and links[child] == Link { method: link.method, previous: id }
+  })
+}
+
+// How often a lot is used as a parent.
+type Offspring = zero | one(Int) | several
+
+fn find_offspring(lots: [Lot]) -> List<Offspring> {
+  proved require every id, lot in lots { lot.origin.has_parents_before(id) }
+  claim result.size == lots.size
+  claim every id, offspring in result { describes(offspring, lots, lots.size, id) }
+
+  var found = List.filled(lots.size, Offspring.zero)
+  for child, lot in lots {
+    invariant every id, offspring in found { describes(offspring, lots, child, id) }
+
+    match lot.origin {
+      :founder => {}
+      :selfed(parent) | :open(parent) => found[parent] = found[parent].plus(child)
+      :cross(seed, pollen) => {
+        found[seed] = found[seed].plus(child)
+        found[pollen] = found[pollen].plus(child)
+      }
     }
   }
 
-  List.filled_by(lots.size, id => is_carried_on[id] and uses[id] == 1)
+  found
 }
 
-fn step_for(id: Int, origin: Origin, links: [Link?], is_hidden: [Bool]) -> Step {
-  if links[id] is some(link) { return :run(run_ending_at(id, link, links, is_hidden)) }
-  match origin {
+fn Offspring.plus(self, child: Int) -> Offspring {
+  if self is :zero { :one(child) } else { :several }
+}
+
+fn step_for(id: Int, lots: [Lot], links: [Link?], is_hidden: [Bool]) -> Step {
+  proved require are_links_for(links, lots), hides_only_inside_runs(is_hidden, lots, links)
+  claim tells_the_truth(lots, id, result)
+  claim names_no_hidden_lot(result, is_hidden)
+
+  last = links[id] else return match lots[id].origin {
     :founder => :founder
     :open(seed) => :open(seed)
     :cross(seed, pollen) => :cross(seed, pollen)
     :selfed(_) => panic("a selfed lot has a link")
   }
-}
 
-fn run_ending_at(id: Int, last: Link, links: [Link?], is_hidden: [Bool]) -> Run {
   var made: List<Int> = [id], start = last.previous
   while is_hidden[start] {
+    invariant made.size > 0 and made[0] == id and is_unbroken(lots, last.method, start, made)
+    invariant links[made[made.size - 1]] is some(link)
+      and link.method == last.method
+      and link.previous == start
+
     made.push(start)
     start = (links[start] else panic("a hidden lot has a link")).previous
   }
 
-  Run { method: last.method, start, made }
+  :run(Run { method: last.method, start, made })
 }
