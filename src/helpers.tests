@@ -6,3 +6,71 @@ pub fn scheme_of(rows: Str, name: Str) -> Scheme {
   book = notebook.parse("lot,season,seed parent,pollen parent,note\n{rows}")
   scheme.condense(book.history_of(name) else panic("a test names one of its lots"))
 }
+
+// What a made-up breeder does next, mostly with the newest lot so that runs are common.
+pub type Action =
+  | self_it
+  | leave_open
+  | cross_siblings
+  | cross_to_mate  // The mate and the direction are those of the last cross.
+  | swap_direction
+  | cross_to_older(back: u8)
+  | cross_to_founder(is_dated: Bool)
+  | go_back(back: u8)
+
+pub data Move { action: Action, repeats: u8, is_new_season: Bool }
+
+// A made-up notebook's row. Lot n is named Ln, and a pollen parent of none is unknown.
+pub data Row { year: Int?, seed: Int?, pollen: Int?, is_sib: Bool = false }
+
+pub fn breed(moves: [Move]) -> List<Row> {
+  var rows: List<Row> = List.filled(2, Row { year: none, seed: none, pollen: none })
+  var year = 2000, line = 1, mate = 0, is_mate_seed = false
+  for move in moves {
+    for _ in 0..=move.repeats % 3 {
+      if move.is_new_season { year += 1 }
+      match move.action {
+        :swap_direction => is_mate_seed = not is_mate_seed
+        :cross_to_older(back) => mate = rows.size - 1 - Int(back) % rows.size
+        :cross_to_founder(is_dated) => {
+          mate = rows.size
+          rows.push(Row { year: if is_dated { 2000 } else { none }, seed: none, pollen: none })
+        }
+        :go_back(back) => {
+          mate = line
+          line = rows.size - 1 - Int(back) % rows.size
+        }
+        else => {}
+      }
+
+      rows.push(match move.action {
+        :self_it | :go_back(_) => Row { year, seed: line, pollen: line }
+        :leave_open => Row { year, seed: line, pollen: none }
+        :cross_siblings => Row { year, seed: line, pollen: line, is_sib: true }
+        _ if is_mate_seed => Row { year, seed: mate, pollen: line }
+        else => Row { year, seed: line, pollen: mate }
+      })
+
+      line = rows.size - 1
+    }
+  }
+
+  rows
+}
+
+// Charts the last row's lot. The rows are written newest first, so that the code has to sort them.
+pub fn scheme_of_rows(rows: [Row]) -> Scheme {
+  var text = ""
+  for id, row in reverse rows {
+    year = if row.year is some(number) { "{number}" } else { "" }
+    pollen = if row.is_sib { "sib" } else { name_or_blank(row.pollen) }
+    note = "a note ".repeat(id * 5 % 7)
+    text.add("L{id},{year},{name_or_blank(row.seed)},{pollen},{note}\n")
+  }
+
+  scheme_of(text, "L{rows.size - 1}")
+}
+
+fn name_or_blank(lot: Int?) -> Text {
+  if lot is some(id) { "L{id}" } else { "" }
+}
