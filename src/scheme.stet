@@ -23,6 +23,8 @@ data Link { method: Method, previous: Int }
 
 pub fn Run.generations(self) -> Int { @made.size }
 
+pub fn Scheme.step_of(self, id: Int) -> Step { @steps[id] else panic("no step names a hidden lot") }
+
 // The parents that a step is drawn with. A run's are those of its first generation.
 pub fn Step.origin(self) -> Origin {
   match self {
