@@ -1,0 +1,101 @@
+// What's written in each figure, and how much room that takes.
+import unicode
+import unicode/wrapping
+import ./figure { Shape }
+import ./scheme { Run, Scheme }
+
+// Sizes are in pixels.
+pub table Style | font_size: Int | line_height: Int | is_bold: Bool {
+  title         | 22             | 28               | true
+  name          | 14             | 18               | true
+  count         | 12             | 16               | true
+  detail        | 11             | 14               | false
+}
+
+pub data Line { text: Text, style: Style }
+
+// A figure reaches `half_width` to each side of its center.
+pub data Label { lines: List<Line>, half_width: Int, height: Int }
+
+pub const padding_down = 7
+const padding_across = 12
+const note_width = 150.0
+const cross_radius = 11
+
+pub fn of(shape: Shape, scheme: Scheme) -> Label {
+  match shape {
+    :lot(id) => {
+      lot = scheme.lots[id]
+      var lines: List<Line> = [Line { text: lot.name, style: :name }]
+      if lot.origin is :founder { lines.push(detail("founder")) }
+      if lot.origin is :cross(seed, pollen) and seed == pollen {
+        lines.push(detail("sibling cross"))
+      }
+
+      if not lot.note.is_empty() {
+        rows = wrapping.at_spaces(lot.note, note_width, text => F64(width_of(text, :detail)))
+        lines.append(rows.map(row => detail(row)))
+      }
+
+      around(lines)
+    }
+    :repeat(id) => {
+      lot = scheme.lots[id]
+      source = if lot.season is some(season) { "from {season.label}" } else { "founder" }
+      around([Line { text: lot.name, style: :name }, detail(source)])
+    }
+    :unknown_pollen => around([Line { text: "?", style: :name }, detail("unknown pollen")])
+    :cross(_) => Label { lines: [], half_width: cross_radius, height: 2 * cross_radius }
+    :run(id) => {
+      :run(run) = scheme.step_of(id) else panic("a run's figure comes from its step")
+      around(lines_of_run(run, scheme))
+    }
+  }
+}
+
+fn lines_of_run(run: Run, scheme: Scheme) -> List<Line> {
+  count = run.generations().with_noun("generation", "generations")
+  var lines: List<Line> = match run.method {
+    :selfing => [Line { text: "Selfed, {count}", style: :count }]
+    :backcross(recurrent, _) => [
+      Line { text: "Backcrossed, {count}", style: :count },
+      detail("to {scheme.lots[recurrent].name}"),
+    ]
+  }
+
+  // The step is in the row of its last season, so it has to say when it began.
+  if scheme.lots[run.made[run.made.size - 1]].season is some(first)
+      and scheme.lots[run.made[0]].season is some(last)
+      and first.order() != last.order() {
+    lines.push(detail("{first.label} – {last.label}"))
+  }
+
+  lines
+}
+
+fn detail(text: Str) -> Line { Line { text, style: :detail } }
+
+fn around(take lines: List<Line>) -> Label {
+  var widest = 0
+  for line in lines { widest = max(widest, width_of(line.text, line.style)) }
+  height = lines.sum(line => line.style.line_height) + 2 * padding_down
+  Label { lines, half_width: widest.ceil_div(2) + padding_across, height }
+}
+
+// An SVG file can't know which font will show it, so this errs on the wide side of Helvetica.
+pub fn width_of(text: Str, style: Style) -> Int {
+  var hundredths = 0
+  for char in text.chars { hundredths += hundredths_of_em(char) }
+  (hundredths * style.font_size * if style.is_bold { 108 } else { 100 }).ceil_div(10_000)
+}
+
+fn hundredths_of_em(char: Char) -> Int {
+  match char {
+    ' ' | 'i' | 'j' | 'l' | 'I' | '.' | ',' | ':' | ';' | '\'' => 30
+    'f' | 'r' | 't' | '-' | '/' | '(' | ')' => 38
+    'm' | 'w' | 'M' | 'W' | '@' | '%' => 100
+    'A'..='Z' | '&' => 75
+    ' '..='~' => 58
+    else => unicode.char_width(char) * if unicode.is_lower(char) { 72 } else { 95 }
+  }
+}

@@ -1,0 +1,28 @@
+import ./helpers
+
+// The label of a figure for lot X, with its lines joined by bars.
+fn text_of(rows: Str, shape: fn(Int) -> Shape) -> Text {
+  chart = helpers.scheme_of("A\nB\nF1,2019,A,B\n{rows}", "X")
+  of(shape(chart.lots.size - 1), chart).lines.map(line => line.text).join(" | ")
+}
+
+fn run_text(rows: Str) -> Text { text_of(rows, id => :run(id)) }
+
+test "a run states its count, its recurrent parent and the seasons that it spans" {
+  expect run_text("X,2020,F1,self") == "Selfed, 1 generation"
+  expect run_text("F2,2020,F1,self\nX,2020,F2,self") == "Selfed, 2 generations"
+  expect run_text("C1,2020,B,F1\nC2,2021,B,C1\nX,2023 fall,B,C2")
+    == "Backcrossed, 3 generations | to B | 2020 – 2023 fall"
+}
+
+test "a lot has its note, and a repeat says where to find the lot" {
+  rows = "X,2020,F1,sib,short plants with heavy trusses of fruit"
+  expect text_of(rows, id => :lot(id))
+    == "X | sibling cross | short plants with heavy | trusses of fruit"
+  expect text_of(rows, id => :repeat(id)) == "X | from 2020"
+}
+
+test "wide letters get more room" {
+  expect width_of("ill", :name) < width_of("one", :name) < width_of("WWW", :name)
+  expect width_of("桃太郎", :name) >= 3 * Style.name.font_size
+}
