@@ -1,0 +1,27 @@
+// Gives each of a scheme's figures its place on the chart.
+import ./columns
+import ./figure { Figure }
+import ./label { Label }
+import ./rows { Row }
+import ./scheme { Scheme }
+
+// `labels`, `xs` and `ys` have an item for each figure. An x and a y are the figure's center.
+pub data Layout {
+  figures: List<Figure>,
+  labels: List<Label>,
+  xs: List<Int>,
+  ys: List<Int>,
+  rows: List<Row>,
+}
+
+pub fn of(scheme: Scheme) -> Layout {
+  // What leads to a cross is its seed parent, further left, or its pollen parent, further right.
+  claim figure.has_seed_parents_on_left(result.figures, scheme)
+  claim result.xs.size == result.figures.size and columns.keeps_sides(result.figures, result.xs)
+
+  figures = figure.tree_of(scheme)
+  labels = figures.map(each => label.of(each.shape, scheme))
+  down = rows.arrange(scheme, figures, labels)
+  xs = columns.arrange(figures, labels, down.levels)
+  Layout { figures, labels, xs, ys: down.ys, rows: down.rows }
+}
