@@ -24,3 +24,4 @@
 - A parent may be from the same season as its offspring, but not from a later one.
 - A year by itself comes before that year's named or numbered seasons.
 - A mistake anywhere in the notebook stops the chart, even if it's outside the chosen lot's history.
+- A season in which only folded lots were made has no row.

@@ -20,7 +20,7 @@ pub data Label { lines: List<Line>, half_width: Int, height: Int }
 pub const padding_down = 7
 const padding_across = 12
 const note_width = 150.0
-const cross_radius = 11
+const cross_half_size = 11
 
 pub fn of(shape: Shape, scheme: Scheme) -> Label {
   match shape {
@@ -45,11 +45,8 @@ pub fn of(shape: Shape, scheme: Scheme) -> Label {
       around([Line { text: lot.name, style: :name }, detail(source)])
     }
     :unknown_pollen => around([Line { text: "?", style: :name }, detail("unknown pollen")])
-    :cross(_) => Label { lines: [], half_width: cross_radius, height: 2 * cross_radius }
-    :run(id) => {
-      :run(run) = scheme.step_of(id) else panic("a run's figure comes from its step")
-      around(lines_of_run(run, scheme))
-    }
+    :cross(_) => Label { lines: [], half_width: cross_half_size, height: 2 * cross_half_size }
+    :run(id) => around(lines_of_run(scheme.run_of(id), scheme))
   }
 }
 
@@ -77,10 +74,12 @@ fn detail(text: Str) -> Line { Line { text, style: :detail } }
 
 fn around(take lines: List<Line>) -> Label {
   var widest = 0
-  for line in lines { widest = max(widest, width_of(line.text, line.style)) }
+  for line in lines { widest = max(widest, line.width()) }
   height = lines.sum(line => line.style.line_height) + 2 * padding_down
   Label { lines, half_width: widest.ceil_div(2) + padding_across, height }
 }
+
+pub fn Line.width(self) -> Int { width_of(@text, @style) }
 
 // An SVG file can't know which font will show it, so this errs on the wide side of Helvetica.
 pub fn width_of(text: Str, style: Style) -> Int {

@@ -1,4 +1,4 @@
-// The command: reads a notebook, traces one lot, and prints or saves its history.
+// The command: reads a notebook, traces one lot, and prints or saves its chart.
 import cli
 import io
 import system
@@ -6,6 +6,7 @@ import ./entry { Mistake }
 import ./notebook
 import ./outline
 import ./scheme
+import ./svg
 
 // Charts the history of one seed lot in a crossing notebook.
 data Options {
@@ -13,6 +14,7 @@ data Options {
   notebook: cli.FileOrDash,
   lot: Text,       // the lot to trace
   out: cli.File?,  // save to this file, and don't print
+  text: Bool,      // write an outline in plain text, and not an SVG picture
 }
 
 Options is cli.Cli { notebook as "NOTEBOOK", lot as "LOT", out as "-o --out FILE" }
@@ -42,7 +44,8 @@ fn run(options: Options) {
 
   book = notebook.parse(text) catch e { fail Failure.mistakes(e.all) }
   history = book.history_of(options.lot) else fail Failure.no_such_lot
-  output = outline.render(scheme.condense(history))
+  condensed = scheme.condense(history)
+  output = if options.text { outline.render(condensed) } else { svg.render(condensed) }
   io.save_or_print(options.out?.path(), add => add(output)) catch e {
     fail Failure.write_failed("{e}")
   }

@@ -29,11 +29,11 @@ fn refused(exit_code: u8, message: Str) -> CommandResult {
   CommandResult { exit_code, stderr: "scheme: {message}\n" }
 }
 
-test "a history is printed, from a file or from standard input" with scenarios {
+test "an outline is printed, from a file or from standard input" with scenarios {
   with_tool(() => {
-    expect run_command("book.csv F1") == CommandResult { stdout: f1_outline }
+    expect run_command("book.csv F1 --text") == CommandResult { stdout: f1_outline }
     later = "2021\n  Bees = F1 × unknown pollen\n  Sibs = Bees × its sibling\n"
-    expect run_command("- sibs", input: book) == CommandResult { stdout: f1_outline + later }
+    expect run_command("- sibs --text", input: book) == CommandResult { stdout: f1_outline + later }
   })
 }
 

@@ -25,6 +25,11 @@ pub fn Run.generations(self) -> Int { @made.size }
 
 pub fn Scheme.step_of(self, id: Int) -> Step { @steps[id] else panic("no step names a hidden lot") }
 
+pub fn Scheme.run_of(self, id: Int) -> Run {
+  :run(run) = @step_of(id) else panic("the caller knows that a run made this lot")
+  run
+}
+
 // The parents that a step is drawn with. A run's are those of its first generation.
 pub fn Step.origin(self) -> Origin {
   match self {

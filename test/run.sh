@@ -19,7 +19,7 @@ expect_text() {
 }
 
 printf 'lot,season,seed parent,pollen parent\nA\nB\nC,2020,B,A\n' > book.csv
-expect_exit 0 "$PROGRAM" book.csv C
+expect_exit 0 "$PROGRAM" book.csv C --text
 expect_text out 'C = B × A'
 
 # Another name for the notebook is still the notebook.

@@ -1,0 +1,165 @@
+// Draws a scheme as an SVG picture.
+import markup
+import ./figure { Shape }
+import ./label { Label, Line }
+import ./layout { Layout }
+import ./scheme { Scheme }
+
+const style: Html = embed "style.html"
+const margin = 24
+const header_height = 84
+const corner = 8  // The radius of a line's turn.
+
+pub fn render(scheme: Scheme) -> Text {
+  chart = layout.of(scheme)
+  title = Line {
+    text: "Breeding scheme of {scheme.lots[scheme.lots.size - 1].name}",
+    style: :title,
+  }
+
+  summary = Line { text: summary_of(scheme), style: :detail }
+
+  var left = 0, right = 0, headings_width = 0
+  for at, x in chart.xs {
+    left = min(left, x - chart.labels[at].half_width)
+    right = max(right, x + chart.labels[at].half_width)
+  }
+
+  for row in chart.rows {
+    headings_width = max(headings_width, label.width_of(row.heading, :name))
+  }
+
+  needed = headings_width + margin + right - left
+  width = max(needed, max(title.width(), summary.width())) + 2 * margin
+  height = header_height + chart.rows[chart.rows.size - 1].bottom + margin
+
+  // The tree is centered in the room that's right of the seasons' headings.
+  root_x = (width - needed) / 2 + headings_width + margin - left
+  picture: Html = """
+    <svg xmlns="http://www.w3.org/2000/svg" width="{width}" height="{height}" viewBox="0 0 {width} {height}">
+    <title>{title.text}</title>
+    {style}<rect class="paper" width="{width}" height="{height}"/>
+    {draw_text(title, margin, 20, "start")}
+    {draw_text(summary, margin, 52, "start")}
+    <g transform="translate(0 {header_height})">
+    {draw_rows(chart, width)}<g transform="translate({root_x} 0)">
+    {draw_lines(chart)}{draw_figures(chart, scheme)}</g>
+    </g>
+    </svg>
+
+    """
+  picture.xml()
+}
+
+fn summary_of(scheme: Scheme) -> Text {
+  lots = scheme.lots.size.with_noun("lot", "lots")
+  folded = scheme.steps.count(step => step is none)
+  if folded == 0 { lots } else { "{lots}, with {folded} folded into counted steps" }
+}
+
+fn draw_rows(chart: Layout, width: Int) -> List<Html> {
+  var parts = List<Html>()
+  for at, row in chart.rows {
+    shade = if at % 2 == 0 { "band" } else { "paper" }
+    heading = draw_text(Line { text: row.heading, style: :name }, margin, row.top + 14, "start")
+    parts.push("""
+      <g class="season"><rect class="{shade}" y="{row.top}" width="{width}" height="{row.bottom - row.top}"/>{heading}</g>
+
+      """)
+  }
+
+  parts
+}
+
+fn draw_lines(chart: Layout) -> List<Html> {
+  var parts = List<Html>()
+  for at, each in chart.figures {
+    next = each.leads_to else continue
+    (x, y, next_x, next_y) = (chart.xs[at], chart.ys[at], chart.xs[next], chart.ys[next])
+    reach = chart.labels[next].half_width
+    parts.push(match each.side {
+      :above =>
+        draw_arrow(x, y + chart.labels[at].height / 2, next_y - chart.labels[next].height / 2)
+      :left => draw_arm(x, y, next_x - reach, next_y, "seed", "♀")
+      :right => draw_arm(x, y, next_x + reach, next_y, "pollen", "♂")
+    })
+  }
+
+  parts
+}
+
+fn draw_arrow(x: Int, top: Int, tip: Int) -> Html {
+  """
+    <path class="line" d="M{x} {top}V{tip - 6}"/><path class="arrow" d="M{x} {tip}l-4 -8h8z"/>
+
+    """
+}
+
+// The line from a parent to the edge of its cross, with the sign of the parent's role. It begins at
+// the parent's center, and the parent is drawn over it.
+fn draw_arm(x: Int, y: Int, cross_x: Int, cross_y: Int, role: Str, sign: Str) -> Html {
+  inward = (cross_x - x).sign()
+  turn = if y == cross_y { "" } else { "V{cross_y - corner}q0 {corner} {inward * corner} {corner}" }
+
+  // U+FE0E asks for the plain sign, and not the emoji.
+  """
+    <path class="line {role}" d="M{x} {y}{turn}H{cross_x}"/><text class="{role}" x="{cross_x - inward * 12}" y="{cross_y - 5}" font-size="14" text-anchor="middle">{sign}&#xFE0E;</text>
+
+    """
+}
+
+fn draw_figures(chart: Layout, scheme: Scheme) -> List<Html> {
+  var parts = List<Html>()
+  for at, each in reverse chart.figures {
+    (x, y) = (chart.xs[at], chart.ys[at])
+    kind = kind_of(each.shape, scheme)
+    body = match each.shape {
+      :cross(_) => draw_cross(x, y)
+      :run(_) => draw_box(chart.labels[at], x, y, radius: 15)
+      :lot(_) | :repeat(_) | :unknown_pollen => draw_box(chart.labels[at], x, y, radius: 4)
+    }
+
+    parts.push("<g class=\"{kind}\">{body}</g>\n")
+  }
+
+  parts
+}
+
+// The figure's class in the stylesheet.
+fn kind_of(shape: Shape, scheme: Scheme) -> Str {
+  match shape {
+    :lot(id) => if id == scheme.lots.size - 1 { "lot chosen" } else { "lot" }
+    :repeat(_) => "repeat"
+    :unknown_pollen => "unknown"
+    :cross(_) => "cross"
+    :run(id) => if scheme.run_of(id).method is :selfing { "selfing" } else { "backcross" }
+  }
+}
+
+// Don't put a circle around this, since ⊗ is the breeder's sign for selfing.
+fn draw_cross(x: Int, y: Int) -> Html {
+  """
+    <path d="M{x} {y}m-6 -6l12 12m0 -12l-12 12"/>
+    """
+}
+
+fn draw_box(content: Label, x: Int, y: Int, radius: Int) -> Html {
+  top = y - content.height / 2
+  var texts = List<Html>(), line_top = top + label.padding_down
+  for line in content.lines {
+    texts.push(draw_text(line, x, line_top, "middle"))
+    line_top += line.style.line_height
+  }
+
+  """
+    <rect x="{x - content.half_width}" y="{top}" width="{2 * content.half_width}" height="{content.height}" rx="{radius}"/>{texts}
+    """
+}
+
+fn draw_text(line: Line, x: Int, top: Int, anchor: Str) -> Html {
+  weight = if line.style.is_bold { "bold" } else { "normal" }
+  size = line.style.font_size
+  """
+    <text class="{line.style.name}" x="{x}" y="{top + size}" font-size="{size}" font-weight="{weight}" text-anchor="{anchor}">{line.text}</text>
+    """
+}

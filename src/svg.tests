@@ -1,0 +1,26 @@
+import ./helpers
+
+fn picture_of_x(rows: Str) -> Text { render(helpers.scheme_of(rows, "X")) }
+
+test "a founder by itself makes a chart" {
+  picture = picture_of_x("X")
+  expect picture.starts_with("<svg xmlns=") and picture.ends_with("</svg>\n")
+  expect picture.contains(">Breeding scheme of X<") and picture.contains(">1 lot<")
+}
+
+test "a run is drawn with its count, and its inner lots aren't" {
+  picture = picture_of_x("A\nS1,2020,A,self\nS2,2021,S1,self\nX,2022,S2,self")
+  expect picture.contains(">Selfed, 3 generations<")
+  expect picture.contains(">4 lots, with 2 folded into counted steps<")
+  expect not picture.contains(">S1<") and not picture.contains(">S2<")
+}
+
+test "unknown pollen is drawn as that" {
+  picture = picture_of_x("A\nO,2020,A\nX,2021,O,?")
+  expect picture.count(">unknown pollen<") == 2 and not picture.contains("Selfed")
+}
+
+test "a name or a note can't break the picture" {
+  picture = picture_of_x("<b>&,,,,</svg>\u{1}\nX,2020,<b>&,self")
+  expect picture.contains(">&lt;b&gt;&amp;<") and picture.contains(">&lt;/svg&gt;\u{fffd}<")
+}
