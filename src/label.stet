@@ -73,13 +73,16 @@ fn lines_of_run(run: Run, scheme: Scheme) -> List<Line> {
 fn detail(text: Str) -> Line { Line { text, style: :detail } }
 
 fn around(take lines: List<Line>) -> Label {
-  var widest = 0
-  for line in lines { widest = max(widest, line.width()) }
   height = lines.sum(line => line.style.line_height) + 2 * padding_down
-  Label { lines, half_width: widest.ceil_div(2) + padding_across, height }
+  half_width = widest(lines).ceil_div(2) + padding_across
+  Label { lines, half_width, height }
 }
 
-pub fn Line.width(self) -> Int { width_of(@text, @style) }
+pub fn widest(lines: [Line]) -> Int {
+  var width = 0
+  for line in lines { width = max(width, width_of(line.text, line.style)) }
+  width
+}
 
 // An SVG file can't know which font will show it, so this errs on the wide side of Helvetica.
 pub fn width_of(text: Str, style: Style) -> Int {

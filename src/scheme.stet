@@ -30,6 +30,11 @@ pub fn Scheme.run_of(self, id: Int) -> Run {
   run
 }
 
+// The names of the lots that a run made, oldest first.
+pub fn Scheme.names_in(self, run: Run) -> List<Text> {
+  run.made.reversed().map(id => @lots[id].name)
+}
+
 // The parents that a step is drawn with. A run's are those of its first generation.
 pub fn Step.origin(self) -> Origin {
   match self {

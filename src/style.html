@@ -17,4 +17,10 @@ text.pollen { fill: #2f6c9e }
 .cross path { stroke: #27302a; stroke-width: 2.4; stroke-linecap: round }
 .selfing rect { fill: #dfefd8; stroke: #6b9c5e }
 .backcross rect { fill: #fdebc8; stroke: #c9972f }
+.tint0 rect { fill: #fadfe0 }
+.tint1 rect { fill: #dae8f8 }
+.tint2 rect { fill: #e9def6 }
+.tint3 rect { fill: #d3f0ee }
+.tint4 rect { fill: #faf5b8 }
+.tint5 rect { fill: #e6d9cb }
 </style>

@@ -8,7 +8,15 @@ import ./scheme { Scheme }
 const style: Html = embed "style.html"
 const margin = 24
 const header_height = 84
-const corner = 8  // The radius of a line's turn.
+const key_spacing = 17
+const tint_count = 6  // The stylesheet has this many.
+const corner = 8      // The radius of a line's turn.
+
+const key: List<Text> = [
+  "At each ×, the seed parent ♀\u{fe0e} is on the left and the pollen parent ♂\u{fe0e} is on the right.",
+  "A dashed box repeats a lot that's drawn in full in the same color.",
+  "A rounded step is in the row of its last season, and counts every generation that it stands for.",
+]
 
 pub fn render(scheme: Scheme) -> Text {
   chart = layout.of(scheme)
@@ -30,8 +38,10 @@ pub fn render(scheme: Scheme) -> Text {
   }
 
   needed = headings_width + margin + right - left
-  width = max(needed, max(title.width(), summary.width())) + 2 * margin
-  height = header_height + chart.rows[chart.rows.size - 1].bottom + margin
+  key_lines = key.map(text => Line { text, style: :detail })
+  width = max(needed, label.widest(key_lines + [title, summary])) + 2 * margin
+  key_top = header_height + chart.rows[chart.rows.size - 1].bottom + margin
+  height = key_top + key.size * key_spacing + margin
 
   // The tree is centered in the room that's right of the seasons' headings.
   root_x = (width - needed) / 2 + headings_width + margin - left
@@ -45,7 +55,7 @@ pub fn render(scheme: Scheme) -> Text {
     {draw_rows(chart, width)}<g transform="translate({root_x} 0)">
     {draw_lines(chart)}{draw_figures(chart, scheme)}</g>
     </g>
-    </svg>
+    {draw_key(key_lines, key_top)}</svg>
 
     """
   picture.xml()
@@ -55,6 +65,15 @@ fn summary_of(scheme: Scheme) -> Text {
   lots = scheme.lots.size.with_noun("lot", "lots")
   folded = scheme.steps.count(step => step is none)
   if folded == 0 { lots } else { "{lots}, with {folded} folded into counted steps" }
+}
+
+fn draw_key(lines: [Line], top: Int) -> List<Html> {
+  var parts = List<Html>()
+  for at, line in lines {
+    parts.push("{draw_text(line, margin, top + at * key_spacing, "start")}\n")
+  }
+
+  parts
 }
 
 fn draw_rows(chart: Layout, width: Int) -> List<Html> {
@@ -109,13 +128,18 @@ fn draw_arm(x: Int, y: Int, cross_x: Int, cross_y: Int, role: Str, sign: Str) ->
 }
 
 fn draw_figures(chart: Layout, scheme: Scheme) -> List<Html> {
+  tints = tints_of_repeated_lots(chart)
   var parts = List<Html>()
   for at, each in reverse chart.figures {
     (x, y) = (chart.xs[at], chart.ys[at])
-    kind = kind_of(each.shape, scheme)
-    body = match each.shape {
+    var kind = "{kind_of(each.shape, scheme)}"
+    if each.shape is :lot(id) | :repeat(id) and tints.get(id) is some(tint) {
+      kind.add(" tint{tint}")
+    }
+
+    body: Html = match each.shape {
       :cross(_) => draw_cross(x, y)
-      :run(_) => draw_box(chart.labels[at], x, y, radius: 15)
+      :run(id) => draw_run(chart.labels[at], x, y, scheme.names_in(scheme.run_of(id)))
       :lot(_) | :repeat(_) | :unknown_pollen => draw_box(chart.labels[at], x, y, radius: 4)
     }
 
@@ -123,6 +147,16 @@ fn draw_figures(chart: Layout, scheme: Scheme) -> List<Html> {
   }
 
   parts
+}
+
+// The colors only help the eye, so they can come round again. A lot's name is what identifies it.
+fn tints_of_repeated_lots(chart: Layout) -> Map<Int, Int> {
+  var tints = Map<Int, Int>()
+  for each in chart.figures {
+    if each.shape is :repeat(id) and not tints.has(id) { tints[id] = tints.size % tint_count }
+  }
+
+  tints
 }
 
 // The figure's class in the stylesheet.
@@ -141,6 +175,11 @@ fn draw_cross(x: Int, y: Int) -> Html {
   """
     <path d="M{x} {y}m-6 -6l12 12m0 -12l-12 12"/>
     """
+}
+
+// A browser shows the title when the pointer is over the step.
+fn draw_run(content: Label, x: Int, y: Int, names: [Text]) -> Html {
+  "<title>{names.join(" → ")}</title>{draw_box(content, x, y, radius: 15)}"
 }
 
 fn draw_box(content: Label, x: Int, y: Int, radius: Int) -> Html {

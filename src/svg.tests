@@ -24,3 +24,14 @@ test "a name or a note can't break the picture" {
   picture = picture_of_x("<b>&,,,,</svg>\u{1}\nX,2020,<b>&,self")
   expect picture.contains(">&lt;b&gt;&amp;<") and picture.contains(">&lt;/svg&gt;\u{fffd}<")
 }
+
+test "a run lists its lots in a tooltip" {
+  picture = picture_of_x("A\nS1,2020,A,self\nS2,2021,S1,self\nX,2022,S2,self")
+  expect picture.contains("<title>S1 → S2 → X</title>")
+}
+
+test "a lot and its repeats share a color that other lots don't have" {
+  picture = picture_of_x("A\nB\nF,2020,A,B\nG,2020,B,A\nX,2021,F,G")
+  kind = each("lot tint0", "repeat tint0", "lot tint1", "repeat tint1")
+  expect picture.count("class=\"{kind}\"") == 1 and picture.count("class=\"lot\"") == 2
+}
