@@ -3,7 +3,8 @@
 import ./figure { Figure }
 import ./label { Label }
 
-const gap = 20           // The least room between two histories.
+const gap = 20  // The least room between two histories.
+const clearance = 4
 const shortest_arm = 26  // This leaves room for the ♀ or ♂ beside a cross.
 
 // The distance from a cross to each of its parents.
@@ -63,13 +64,16 @@ fn find_reaches(figures: [Figure], labels: [Label], levels: [Int]) -> List<Reach
     if right[at].take() is some(found) {
       var pollen = found
       pollen.extend_to(levels[at])
-      reaches[at] = reach_between(outline, pollen, half_width)
+      reaches[at] = max(reaches[at], reach_between(outline, pollen, half_width))
       outline = joined(outline, pollen, reaches[at])
     } else {
       outline.set(0, Span { left: -half_width, right: half_width })
     }
 
     next = figure.leads_to else continue
+
+    // A parent's whole box stays on its own side of the cross, even if it's on a higher level.
+    reaches[next] = max(reaches[next], half_width + labels[next].half_width + clearance)
     if figure.side is :right { right[next] = outline } else { left_or_above[next] = outline }
   }
 
@@ -101,7 +105,7 @@ fn reach_between(seed: Outline, pollen: Outline, cross_half_width: Int) -> Reach
   reach
 }
 
-// This reuses the taller outline, so that a long line of crosses takes linear time.
+// This reuses the taller outline, so that a long line of crosses isn't copied at each one.
 fn joined(take seed: Outline, take pollen: Outline, reach: Reach) -> Outline {
   seed.shift -= reach
   pollen.shift += reach

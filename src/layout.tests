@@ -61,3 +61,12 @@ test "crosses to new founders on alternate sides make a narrow chart" {
 
   expect of(helpers.scheme_of(text, "L20")).xs.all(x => x.abs() < 200)
 }
+
+test "a parent with a long name doesn't hang over its cross" {
+  name = "Aunt Ruby's German Green"
+  parents = each("{name},B", "B,{name}")
+  layout = of(helpers.scheme_of("{name},2019\nB\nX,2020,{parents}", "X"))
+  expect layout.figures[1].shape is :cross(_)
+  expect layout.area_of(2).right < layout.area_of(1).left
+  expect layout.area_of(3).left > layout.area_of(1).right
+}
