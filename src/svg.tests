@@ -1,4 +1,5 @@
 import ./helpers
+import ./notebook
 
 fn picture_of_x(rows: Str) -> Text { render(helpers.scheme_of(rows, "X")) }
 
@@ -34,4 +35,29 @@ test "a lot and its repeats share a color that other lots don't have" {
   picture = picture_of_x("A\nB\nF,2020,A,B\nG,2020,B,A\nX,2021,F,G")
   kind = each("lot tint0", "repeat tint0", "lot tint1", "repeat tint1")
   expect picture.count("class=\"{kind}\"") == 1 and picture.count("class=\"lot\"") == 2
+}
+
+const every_kind_of_row = """
+  lot,season,seed parent,pollen parent,note
+  A,,,,"a, b"
+  B,2019 fall
+  C,2020-1,A,B
+  D,2020-2,C,B
+  E,2021,D,self
+  F,2021,E,?
+  X,2022,F,sib
+  """
+
+test "a damaged notebook is charted or refused, without a panic" (position: u16, new_byte: u8?) {
+  var input = copy every_kind_of_row.bytes
+  index = Int(position) % input.size
+  if new_byte is some(byte) { input[index] = byte } else { input.remove(index) }
+  book = notebook.parse(input.utf8_lossy()) catch e {
+    expect not e.all.is_empty()
+    return
+  }
+
+  if book.history_of("X") is some(history) {
+    expect render(scheme.condense(history)).ends_with("</svg>\n")
+  }
 }

@@ -1,0 +1,21 @@
+#!/bin/sh
+# Charts notebooks far larger than any breeder's, to catch deep recursion and quadratic time.
+set -e
+
+# Writes a line of 100,000 lots after L0, each with the pollen parent that the awk expression gives.
+line_with_pollen() {
+  awk "BEGIN {
+    print \"lot,season,seed parent,pollen parent\nR\nL0\"
+    for (n = 1; n <= 100000; n++) printf \"P%d\nL%d,%d,L%d,%s\n\", n, n, 2000 + n / 100, n - 1, $1
+  }" > book.csv
+  timeout 60 "$PROGRAM" book.csv L100000 -o chart.svg
+}
+
+line_with_pollen '"self"'
+grep -q '>Selfed, 100,000 generations<' chart.svg
+
+line_with_pollen '"R"'
+grep -q '>Backcrossed, 99,999 generations<' chart.svg
+
+line_with_pollen '"P" n'
+test "$(grep -c 'class="cross"' chart.svg)" = 100000
