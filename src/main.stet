@@ -26,22 +26,31 @@ type Failure =
   | read_failed(Text)
   | write_failed(Text)
 
-fn read_notebook(file: cli.FileOrDash) -> Text {
-  bytes = io.reader_or_stdin(file.path()).read_all() catch e { fail Failure.read_failed("{e}") }
-  bytes.into_text() else fail Failure.read_failed("the notebook has to be saved as UTF-8")
+// Returns the notebook's bytes, and the identity of the file that they're from, if there is one.
+fn read_input(path: Path?) -> (List<u8>, io.Stat?) {
+  if path is some(named) { return (io.reader(named).read_all(), io.stat(named)) }
+
+  // Standard input is a file too, after `< notebook.csv`.
+  if io.open_stdin() is some(file) {
+    (file.read_all(), file.stat())
+  } else {
+    (io.read_stdin(), none)
+  }
 }
 
-fn would_overwrite_notebook(options: Options) -> Bool {
-  options.notebook.file() is some(source)
-    and options.out is some(out)
-    and io.is_same_file(source.path(), out.path())
+fn would_overwrite(source: io.Stat?, out: cli.File?) -> Bool {
+  source is some(input)
+    and out is some(file)
+    and io.stat(file.path()) is some(found)
+    and found.is_same_file(input)
 }
 
 fn run(options: Options) {
-  text = read_notebook(options.notebook)
-  is_notebook = would_overwrite_notebook(options) catch e { fail Failure.write_failed("{e}") }
+  (bytes, source) = read_input(options.notebook.path()) catch e { fail Failure.read_failed("{e}") }
+  is_notebook = would_overwrite(source, options.out) catch e { fail Failure.write_failed("{e}") }
   if is_notebook { fail Failure.out_is_notebook }
 
+  text = bytes.utf8() else fail Failure.read_failed("the notebook has to be saved as UTF-8")
   book = notebook.parse(text) catch e { fail Failure.mistakes(e.all) }
   history = book.history_of(options.lot) else fail Failure.no_such_lot
   condensed = scheme.condense(history)

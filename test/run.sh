@@ -26,7 +26,13 @@ expect_text out 'C = B × A'
 cp book.csv before.csv
 ln -s book.csv link
 expect_exit 2 "$PROGRAM" book.csv C -o link
+expect_exit 2 "$PROGRAM" - C -o book.csv < book.csv
+expect_text err 'would overwrite the notebook'
 cmp book.csv before.csv
+
+echo old > chart.svg
+expect_exit 0 "$PROGRAM" - C -o chart.svg < book.csv
+expect_text chart.svg 'Breeding scheme of C'
 
 expect_exit 2 "$PROGRAM" missing C
 expect_text err 'no such file or folder'
