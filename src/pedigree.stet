@@ -23,6 +23,8 @@ pub fn Origin.has_parents_before(self, id: Int) -> Bool {
 }
 
 pub fn Origin.has_parent(self, id: Int) -> Bool {
+  claim result == @parents().has(id)
+
   match self {
     :founder => false
     :selfed(parent) | :open(parent) => parent == id

@@ -78,6 +78,7 @@ spec fn tells_the_truth(lots: [Lot], id: Int, step: Step) -> Bool {
       and run.made.size > 0
       and run.made[0] == id
       and is_unbroken(lots, run.method, run.start, run.made)
+      and step.origin() == lots[run.made[run.made.size - 1]].origin
   } else {
     step.origin() == lots[id].origin
   }
