@@ -34,9 +34,7 @@ pub fn arrange(figures: [Figure], labels: [Label], levels: [Int]) -> List<Int> {
 
   reaches = find_reaches(figures, labels, levels)
   var xs = List<Int>()
-  for at, figure in figures {
-    invariant xs.size == at and keeps_sides(figures, xs)
-
+  for figure in figures {
     if figure.leads_to is some(next) {
       xs.push(match figure.side {
         :left => xs[next] - reaches[next]

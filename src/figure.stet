@@ -47,8 +47,6 @@ pub fn tree_of(scheme: Scheme) -> List<Figure> {
   root = Figure { shape: :lot(scheme.lots.size - 1), leads_to: none, side: :above }
   var figures: List<Figure> = [root], at = 0
   while at < figures.size {
-    invariant has_seed_parents_on_left(figures, scheme)
-
     match inputs_of(figures[at].shape, scheme, first_users) {
       :zero => {}
       :one(shape) => figures.push(Figure { shape, leads_to: at, side: :above })

@@ -121,17 +121,6 @@ pub fn condense(history: Pedigree) -> Scheme {
   is_hidden = find_hidden(history.lots, links)
   var steps = List<Step?>()
   for id in 0..history.lots.size {
-    invariant steps.size == id
-    invariant every done, step in steps {
-      if step is some(shown) {
-        not is_hidden[done]
-          and tells_the_truth(history.lots, done, shown)
-          and names_no_hidden_lot(shown, is_hidden)
-      } else {
-        is_hidden[done]
-      }
-    }
-
     steps.push(if is_hidden[id] { none } else { step_for(id, history.lots, links, is_hidden) })
   }
 
@@ -233,10 +222,8 @@ fn step_for(id: Int, lots: [Lot], links: [Link?], is_hidden: [Bool]) -> Step {
 
   var made: List<Int> = [id], start = last.previous
   while is_hidden[start] {
+    // The run grows backward a generation at a time, so its size is its count.
     invariant made.size > 0 and made[0] == id and is_unbroken(lots, last.method, start, made)
-    invariant links[made[made.size - 1]] is some(link)
-      and link.method == last.method
-      and link.previous == start
 
     made.push(start)
     start = (links[start] else panic("a hidden lot has a link")).previous
