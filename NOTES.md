@@ -15,7 +15,7 @@
 3. A lot that's used anywhere else in the chart is never hidden in a run.
 4. Pollen that I don't know is never shown as selfing.
 5. Every ancestor of my lot is drawn or counted in a run, and no other lot is.
-6. Each lot is in its own season's row, below its parents, and nothing covers it.
+6. Each dated lot that's drawn is in its own season's row, below its parents, and nothing covers it.
 7. A notebook that contradicts itself is refused, with the line to mend, and is never overwritten.
 
 ## Other rules
@@ -24,4 +24,7 @@
 - A parent may be from the same season as its offspring, but not from a later one.
 - A year by itself comes before that year's named or numbered seasons.
 - A mistake anywhere in the notebook stops the chart, even if it's outside the chosen lot's history.
+- Lots' names are matched whatever their case and spacing, and the words for kinds of pollen, such as
+  `self` and `OP`, can't be names.
+- One year can't have both named and numbered seasons.
 - A season in which only folded lots were made has no row.
