@@ -21,6 +21,27 @@ test "unknown pollen is drawn as that" {
   expect picture.count(">unknown pollen<") == 2 and not picture.contains("Selfed")
 }
 
+// The x of the first text that's written with these words.
+fn x_of(picture: Str, words: Str) -> Int {
+  (before, some(_)) = picture.cut_text(">{words}</text>") else panic("the picture has that text")
+  (_, some(tag)) = before.cut_last('<') else panic("a text is inside a tag")
+  (_, some(rest)) = tag.cut_text(` x="`) else panic("a text has an x")
+  rest.cut('"').0.to_int() else panic("an x is a whole number")
+}
+
+test "♀ is beside the seed parent on the left, and ♂ is beside the pollen on the right" {
+  (seed, pollen) = each(("A", "B"), ("B", "A"), ("A", "?"))
+  picture = picture_of_x("A\nB,2019\nX,2020,{seed},{pollen}")
+  expect x_of(picture, seed) < x_of(picture, "♀&#xFE0E;") < x_of(picture, "X")
+  expect x_of(picture, "X") < x_of(picture, "♂&#xFE0E;") < x_of(picture, pollen)
+}
+
+test "the key gives each parent's sign and side" {
+  expect picture_of_x("X").contains(
+    "the seed parent ♀\u{fe0e} is on the left and the pollen parent ♂\u{fe0e} is on the right."
+  )
+}
+
 test "a name or a note can't break the picture" {
   picture = picture_of_x("<b>&,,,,</svg>\u{1}\nX,2020,<b>&,self")
   expect picture.contains(">&lt;b&gt;&amp;<") and picture.contains(">&lt;/svg&gt;\u{fffd}<")

@@ -1,6 +1,7 @@
 #!/usr/bin/env python3
 """Reads the built program's SVG as a breeder would, by following its lines, and checks what it says
-against the notebook. Left and right come only from the coordinates."""
+against the notebook. Left and right come only from the coordinates, and the signs and the key have
+to give each parent the same role as its side does."""
 import os
 import random
 import re
@@ -8,6 +9,8 @@ import subprocess
 import xml.etree.ElementTree as ElementTree
 
 SVG = "{http://www.w3.org/2000/svg}"
+FEMALE = "\N{FEMALE SIGN}\N{VARIATION SELECTOR-15}"
+MALE = "\N{MALE SIGN}\N{VARIATION SELECTOR-15}"
 
 
 def make_notebook(rng):
@@ -32,6 +35,7 @@ class Figure:
         self.kind = group.get("class").split()[0]
         self.texts = [text.text for text in group.iter(SVG + "text")]
         self.inputs = []
+        self.signs = []  # The signs that are written over the line from this figure to its cross.
         if self.kind == "cross":
             x, y = map(int, re.findall(r"-?\d+", group[0].get("d"))[:2])
             self.left, self.top, width, height = x - 11, y - 11, 22, 22
@@ -44,8 +48,13 @@ class Figure:
         return self.left <= x <= self.right and self.top <= y <= self.bottom
 
 
+def is_over_line(text, from_x, to_x, y):
+    return min(from_x, to_x) < int(text.get("x")) < max(from_x, to_x) and 0 < y - int(text.get("y")) < 10
+
+
 def read_figures(tree):
     figures = [Figure(group) for group in tree.findall(SVG + "g")]
+    signs = tree.findall(SVG + "text")
     for path in tree.findall(SVG + "path"):
         if path.get("class") == "arrow":
             continue
@@ -58,6 +67,9 @@ def read_figures(tree):
         [source] = [figure for figure in figures if figure.touches(x, y)]
         [target] = [figure for figure in figures if figure.touches(*end)]
         target.inputs.append(source)
+        if target.kind == "cross":
+            source.signs = [sign.text for sign in signs if is_over_line(sign, x, *end)]
+    assert len(signs) == sum(len(figure.signs) for figure in figures)
     return figures
 
 
@@ -65,7 +77,14 @@ def parents_at(cross):
     assert cross.kind == "cross"
     [seed] = [parent for parent in cross.inputs if parent.right < cross.left]
     [pollen] = [parent for parent in cross.inputs if parent.left > cross.right]
+    assert (seed.signs, pollen.signs) == ([FEMALE], [MALE])
     return seed.texts[0], pollen.texts[0]
+
+
+def check_key(picture):
+    words = " ".join(text.text for text in picture.findall(SVG + "text"))
+    roles = re.findall(r"the (\w+) parent (\S+) is on the (\w+)", words)
+    assert sorted(roles) == [("pollen", MALE, "right"), ("seed", FEMALE, "left")]
 
 
 def check_step(lots, box):
@@ -97,6 +116,7 @@ def check(lots, chosen):
     text += "".join(f"{name},{year or ''},{seed},{pollen}\n" for name, (year, seed, pollen) in lots.items())
     run = subprocess.run([os.environ["PROGRAM"], "-", chosen], input=text.encode(), capture_output=True, check=True)
     picture = ElementTree.fromstring(run.stdout)
+    check_key(picture)
     *rows, tree = picture.find(SVG + "g")
     figures = read_figures(tree)
     boxes = [figure for figure in figures if figure.kind == "lot"]
