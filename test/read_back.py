@@ -2,6 +2,10 @@
 """Reads the built program's SVG as a breeder would, by following its lines, and checks what it says
 against the notebook. Left and right come only from the coordinates, and the signs and the key have
 to give each parent the same role as its side does."""
+import collections
+import csv
+import io
+import itertools
 import os
 import random
 import re
@@ -12,28 +16,64 @@ SVG = "{http://www.w3.org/2000/svg}"
 FEMALE = "\N{FEMALE SIGN}\N{VARIATION SELECTOR-15}"
 MALE = "\N{MALE SIGN}\N{VARIATION SELECTOR-15}"
 
+NAMES = ["L", "L", "L", "Aunt Ruby's German Green ", "Cœur de Bœuf ", 'W&M <"Mammoth">, row ', "Selfish ill "]
+NOTES = ["", "", "", "F1", "self", "large fruit, clean leaves in a wet year; " * 3 + "keep", "x" * 60 + " <&>"]
+SEASON_NAMES = [["spring"], ["Summer"], ["autumn", "fall"], ["WINTER"]]
+
+# `when` is the season's position in time, or none if it's undated, and `season` is how it's written.
+# The pollen is a name, "self", "sib" or "?". A founder has "" for both parents.
+Lot = collections.namedtuple("Lot", "when season seed pollen note")
+
+
+def make_seasons(rng):
+    """Yields seasons in order, each as the ways to write it. A year has names, numbers or neither."""
+    for year in itertools.count(2000):
+        named = [[f"{year} {name}" for name in names] + [f"{names[0]} {year}"] for names in SEASON_NAMES]
+        numbered = [[f"{year}-{number}", f"{year}/{number:02}"] for number in (1, 2, 9, 10, 12)]
+        yield from (ways for ways in [[str(year)]] + rng.choice([[], named, numbered]) if rng.random() < 0.7)
+
 
 def make_notebook(rng):
-    """Returns {name: (year, seed, pollen)}. The pollen is a name, "self" or "?"."""
-    lots = {"A": (None, "", ""), "B": (2000, "", ""), "C": (None, "", "")}
-    line, year = "A", 2000
+    """Returns {name: Lot}, with parents before their offspring, and the name of the lot to chart."""
+    lots, seasons, now = {}, list(itertools.islice(make_seasons(rng), 50)), 0
+
+    def add(when, seed="", pollen=""):
+        name = f"{rng.choice(NAMES)}{len(lots)}"
+        season = "" if when is None else rng.choice(seasons[when])
+        lots[name] = Lot(when, season, seed, "self" if seed and seed == pollen else pollen, rng.choice(NOTES))
+        return name
+
+    line = [add(None), add(0), add(None)][0]
     for _ in range(rng.randint(1, 12)):
-        mate = rng.choice(list(lots))
-        kind = rng.choice(["self", "self", "?", "to mate", "from mate"])
+        mate = rng.choice(list(lots)) if rng.random() < 0.8 else add(rng.choice([None, rng.randint(0, now)]))
+        kind = rng.choice(["self", "self", "?", "sib", "to mate", "from mate"])
         if rng.random() < 0.2:
             line = rng.choice(list(lots))
         for _ in range(rng.randint(1, 4)):
-            year += rng.randint(0, 1)
-            seed, pollen = {"to mate": (line, mate), "from mate": (mate, line)}.get(kind, (line, kind))
-            line = f"L{len(lots)}"
-            lots[line] = (year, seed, "self" if seed == pollen else pollen)
+            now += rng.randint(0, 1)
+            line = add(now, *{"to mate": (line, mate), "from mate": (mate, line)}.get(kind, (line, kind)))
     return lots, line
+
+
+def written(lots, rng):
+    """The notebook as a file, with its rows and columns in any order, and its parents in any case."""
+    rows = []
+    for name, lot in lots.items():
+        ways = {"?": ["", "?", "OP", "open", "unknown"], "self": ["self", lot.seed]}.get(lot.pollen, [lot.pollen])
+        seed, pollen = (rng.choice([cell, cell.upper(), f" {cell} "]) for cell in (lot.seed, rng.choice(ways)))
+        rows.append({"lot": name, "season": lot.season, "seed parent": seed, "pollen parent": pollen, "note": lot.note})
+    file = io.StringIO()
+    writer = csv.DictWriter(file, rng.sample(list(rows[0]), 5), delimiter=rng.choice(",;\t"))
+    writer.writeheader()
+    writer.writerows(rng.sample(rows, len(rows)))
+    return file.getvalue()
 
 
 class Figure:
     def __init__(self, group):
-        self.kind = group.get("class").split()[0]
+        self.kind, *self.marks = group.get("class").split()
         self.texts = [text.text for text in group.iter(SVG + "text")]
+        self.tooltip = group.findtext(SVG + "title")
         self.inputs = []
         self.signs = []  # The signs that are written over the line from this figure to its cross.
         if self.kind == "cross":
@@ -78,7 +118,7 @@ def parents_at(cross):
     [seed] = [parent for parent in cross.inputs if parent.right < cross.left]
     [pollen] = [parent for parent in cross.inputs if parent.left > cross.right]
     assert (seed.signs, pollen.signs) == ([FEMALE], [MALE])
-    return seed.texts[0], pollen.texts[0]
+    return seed.texts[0], "sib" if pollen.texts[0] == seed.texts[0] else pollen.texts[0]
 
 
 def check_key(picture):
@@ -87,34 +127,73 @@ def check_key(picture):
     assert sorted(roles) == [("pollen", MALE, "right"), ("seed", FEMALE, "left")]
 
 
+def parents_of(lot):
+    return lot.seed, lot.pollen
+
+
 def check_step(lots, box):
     """Checks how the chart says that a lot was made, and returns the lots that this accounts for."""
     name = box.texts[0]
     if not box.inputs:
-        assert lots[name][1:] == ("", "")
+        assert parents_of(lots[name]) == ("", "")
         return [name]
     [step] = box.inputs
     if step.kind == "cross":
-        assert lots[name][1:] == parents_at(step)
+        assert parents_of(lots[name]) == parents_at(step)
         return [name]
 
     [source] = step.inputs
-    first = (source.texts[0], "self") if step.kind == "selfing" else parents_at(source)
-    same = "self" if step.kind == "selfing" else step.texts[1].removeprefix("to ")
+    action, count = re.fullmatch(r"(\w+), (\d+) generations?", step.texts[0]).groups()
+    assert action == {"selfing": "Selfed", "backcross": "Backcrossed"}[step.kind]
+    first = (source.texts[0], "self") if action == "Selfed" else parents_at(source)
+    same = "self" if action == "Selfed" else step.texts[1].removeprefix("to ")
     side = first.index(same)
     counted = []
-    for _ in range(int(re.search(r"(\d+) generation", step.texts[0])[1])):
+    for _ in range(int(count)):
         counted.append(name)
-        assert lots[name][1:][side] == same
-        name = lots[name][1:][1 - side]
+        assert parents_of(lots[name])[side] == same
+        name = parents_of(lots[name])[1 - side]
     assert name == first[1 - side]
+
+    assert step.tooltip == " → ".join(reversed(counted))
+    oldest, newest = lots[counted[-1]], lots[counted[0]]
+    span = [] if oldest.when == newest.when else [f"{oldest.season} – {newest.season}"]
+    assert step.texts[1 if action == "Selfed" else 2:] == span
     return counted
 
 
-def check(lots, chosen):
-    text = "lot,season,seed parent,pollen parent\n"
-    text += "".join(f"{name},{year or ''},{seed},{pollen}\n" for name, (year, seed, pollen) in lots.items())
-    run = subprocess.run([os.environ["PROGRAM"], "-", chosen], input=text.encode(), capture_output=True, check=True)
+def check_words(lots, chosen, figures):
+    """Checks what's written under each name, and the marks that tie a lot to its repeats."""
+    boxes = {figure.texts[0]: figure for figure in figures if figure.kind == "lot"}
+    for name, box in boxes.items():
+        kind = {"": "founder", "sib": "sibling cross"}.get(lots[name].pollen, "")
+        assert " ".join(box.texts[1:]) == f"{kind} {lots[name].note}".strip()
+        assert ("chosen" in box.marks) == (name == chosen)
+    for figure in figures:
+        if figure.kind == "repeat":
+            name, source = figure.texts
+            assert source == (f"from {lots[name].season}" if lots[name].season else "founder")
+            assert figure.marks and figure.marks == boxes[name].marks
+        if figure.texts[:1] == ["?"]:
+            assert (figure.kind, figure.texts[1:]) == ("unknown", ["unknown pollen"])
+
+
+def check_rows(lots, rows, boxes):
+    when_of = {lot.season: lot.when for lot in lots.values()}
+    bands = [(int(band.get("y")), int(band.get("height")), when_of[heading.text]) for band, heading in rows]
+    assert [when for _, _, when in sorted(bands)] == sorted({lots[box.texts[0]].when for box in boxes} - {None})
+
+    by_name = {box.texts[0]: box for box in boxes}
+    for name, box in by_name.items():
+        around = [when for top, height, when in bands if top < box.top and box.bottom < top + height]
+        assert lots[name].when is None or around == [lots[name].when]
+        assert all(by_name[parent].bottom < box.top for parent in parents_of(lots[name]) if parent in by_name)
+
+
+def check(rng):
+    lots, chosen = make_notebook(rng)
+    command = [os.environ["PROGRAM"], "-", chosen]
+    run = subprocess.run(command, input=written(lots, rng).encode(), capture_output=True, check=True)
     picture = ElementTree.fromstring(run.stdout)
     check_key(picture)
     *rows, tree = picture.find(SVG + "g")
@@ -124,26 +203,27 @@ def check(lots, chosen):
     ancestors = {chosen}
     for name in reversed(lots):
         if name in ancestors:
-            ancestors |= set(lots[name][1:]) & set(lots)
+            ancestors |= set(parents_of(lots[name])) & set(lots)
     assert sorted(name for box in boxes for name in check_step(lots, box)) == sorted(ancestors)
 
-    drawn = {box.texts[0] for box in boxes}
-    assert all(figure.texts[0] in drawn for figure in figures if figure.kind == "repeat")
-    assert all(sum(name in lots[child][1:] for child in ancestors) == 1 for name in ancestors - drawn)
+    uses = [parent for name in ancestors for parent in parents_of(lots[name])]
+    uses += [lots[name].seed for name in ancestors if lots[name].pollen == "sib"]
+    hidden = ancestors - {box.texts[0] for box in boxes}
+    assert all(uses.count(name) == 1 for name in hidden)
+    summary = picture.findall(SVG + "text")[1].text
+    assert re.findall(r"\d+", summary) == [str(len(each)) for each in (ancestors, hidden) if each]
 
-    tops = [(int(row[0].get("y")), row[1].text) for row in rows]
-    for box in boxes:
-        year = lots[box.texts[0]][0]
-        assert year is None or str(year) == [heading for top, heading in tops if top < box.top][-1]
-
+    check_words(lots, chosen, figures)
+    check_rows(lots, rows, boxes)
     shift = int(re.search(r"\d+", tree.get("transform"))[0])
     assert all(0 < shift + each.left and shift + each.right < int(picture.get("width")) for each in figures)
 
 
 for number in range(300):
-    notebook = make_notebook(random.Random(number))
     try:
-        check(*notebook)
+        check(random.Random(number))
     except Exception:
-        print("failed on", notebook)
+        rng = random.Random(number)
+        lots, chosen = make_notebook(rng)
+        print(f"failed on {chosen} in\n{written(lots, rng)}")
         raise
