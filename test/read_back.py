@@ -20,6 +20,20 @@ NAMES = ["L", "L", "L", "Aunt Ruby's German Green ", "Cœur de Bœuf ", 'W&M <"M
 NOTES = ["", "", "", "F1", "self", "large fruit, clean leaves in a wet year; " * 3 + "keep", "x" * 60 + " <&>"]
 SEASON_NAMES = [["spring"], ["Summer"], ["autumn", "fall"], ["WINTER"]]
 
+# Helvetica's widths, in thousandths of an em. These come from the font, and not from the program.
+WIDTHS = {
+    "normal": {
+        191: "'", 222: "ijl", 278: " ,.:;/Ift", 333: "-r", 355: '"', 500: "Jcksvxyz", 556: "0123456789?L_abdeghnopqu–",
+        584: "<>×", 611: "FTZ", 667: "&ABEKPSVXY", 722: "CDHNRUw", 750: "♀♂", 778: "GOQ", 833: "Mm", 944: "Wœ",
+    },
+    "bold": {
+        238: "'", 278: " ,./Iijl", 333: "-:;ft", 389: "r", 474: '"', 500: "z", 556: "0123456789J_aceksvxy–",
+        584: "<>×", 611: "?FLTZbdghnopqu", 667: "EPSVXY", 722: "&ABCDHKNRU", 778: "GOQw", 833: "M", 889: "m", 944: "Wœ",
+    },
+}
+
+Area = collections.namedtuple("Area", "left top right bottom")
+
 # `when` is the season's position in time, or none if it's undated, and `season` is how it's written.
 # The pollen is a name, "self", "sib" or "?". A founder has "" for both parents.
 Lot = collections.namedtuple("Lot", "when season seed pollen note")
@@ -69,10 +83,28 @@ def written(lots, rng):
     return file.getvalue()
 
 
+def area_of(text, shift=0):
+    widths = {char: width for width, chars in WIDTHS[text.get("font-weight", "normal")].items() for char in chars}
+    x, y, size = (int(text.get(name)) for name in ("x", "y", "font-size"))
+    width = size * sum(widths[char] for char in text.text.replace("\N{VARIATION SELECTOR-15}", "")) / 1000
+    left = shift + x - width * {"start": 0, "middle": 0.5}[text.get("text-anchor")]
+    return Area(left, y - 0.75 * size, left + width, y + 0.25 * size)
+
+
+def is_inside(a, b):
+    return b.left < a.left and a.right < b.right and b.top < a.top and a.bottom < b.bottom
+
+
+def are_apart(areas):
+    pairs = itertools.combinations(areas, 2)
+    return all(a.right < b.left or b.right < a.left or a.bottom < b.top or b.bottom < a.top for a, b in pairs)
+
+
 class Figure:
     def __init__(self, group):
         self.kind, *self.marks = group.get("class").split()
         self.texts = [text.text for text in group.iter(SVG + "text")]
+        self.text_areas = [area_of(text) for text in group.iter(SVG + "text")]
         self.tooltip = group.findtext(SVG + "title")
         self.inputs = []
         self.signs = []  # The signs that are written over the line from this figure to its cross.
@@ -190,6 +222,21 @@ def check_rows(lots, rows, boxes):
         assert all(by_name[parent].bottom < box.top for parent in parents_of(lots[name]) if parent in by_name)
 
 
+def check_nothing_is_covered(picture, rows, tree, figures):
+    for figure in figures:
+        assert are_apart(figure.text_areas) and all(is_inside(area, figure) for area in figure.text_areas)
+
+    # These are all measured from the tree's origin.
+    [x, _], [_, y] = (map(int, re.findall(r"-?\d+", g.get("transform"))) for g in (tree, picture.find(SVG + "g")))
+    page = Area(-x, -y, int(picture.get("width")) - x, int(picture.get("height")) - y)
+    signs = [area_of(sign) for sign in tree.findall(SVG + "text")]
+    headings = [area_of(heading, -x) for _, heading in rows]
+    captions = [area_of(text, -x) for text in picture.findall(SVG + "text")]
+    captions = [area._replace(top=area.top - y, bottom=area.bottom - y) for area in captions]
+    areas = figures + signs + headings + captions
+    assert are_apart(areas) and all(is_inside(area, page) for area in areas)
+
+
 def check(rng):
     lots, chosen = make_notebook(rng)
     command = [os.environ["PROGRAM"], "-", chosen]
@@ -215,8 +262,7 @@ def check(rng):
 
     check_words(lots, chosen, figures)
     check_rows(lots, rows, boxes)
-    shift = int(re.search(r"\d+", tree.get("transform"))[0])
-    assert all(0 < shift + each.left and shift + each.right < int(picture.get("width")) for each in figures)
+    check_nothing_is_covered(picture, rows, tree, figures)
 
 
 for number in range(300):
