@@ -14,18 +14,70 @@ pub data Entry { line: Int, name: Text, season: Season?, parents: Parents?, note
 pub data Mistake { line: Int, message: Text }
 pub data Mistakes { all: List<Mistake> }
 
+pub data Row { line: Int, cells: List<Text> }
+
+// A file's rows that aren't blank, as far as the first place where it isn't valid CSV. The headings
+// are in lower case, with spaces between their words.
+pub data Sheet { header: Row?, rows: List<Row>, damage: Mistake? }
+
 // The position of each column in a row.
 data Columns { lot: Int, season: Int, seed: Int, pollen: Int, note: Int?, count: Int }
 
-// Fails with the mistakes of all the rows, so that they can be mended in one go.
-pub fn read_all(text: Str) -> List<Entry> {
-  var entries = List<Entry>(), mistakes = List<Mistake>()
+// The row's cell under that heading, which is empty if the row stops short of it.
+pub spec fn Row.under(self, heading: Str, header: Row) -> Str {
+  column = header.cells.find_where(found => found == heading) else return ""
+  if column < @cells.size { @cells[column] } else { "" }
+}
+
+// Whether a parent's cell is blank, or has one of the ways to say that the parent isn't known.
+pub spec fn is_unknown(cell: Str) -> Bool {
+  cell.lower_ascii() is "" | "?" | "op" | "open" | "unknown"
+}
+
+pub spec fn is_name(cell: Str) -> Bool {
+  not is_unknown(cell) and cell.lower_ascii() is not "self" | "sib"
+}
+
+// Whether the parents are those in a row's two cells, in the same roles.
+pub spec fn are_parents_in(parents: Parents?, seed: Str, pollen: Str) -> Bool {
+  named = parents else return is_unknown(seed) and is_unknown(pollen)
+  named.seed == seed and is_name(seed) and match named.pollen {
+    :own => pollen.lower_ascii() == "self"
+    :sib => pollen.lower_ascii() == "sib"
+    :unknown => is_unknown(pollen)
+    :lot(name) => name == pollen and is_name(pollen)
+  }
+}
+
+pub spec fn is_read_from(entry: Entry, header: Row, row: Row) -> Bool {
+  entry.line == row.line
+    and entry.name == row.under("lot", header)
+    and is_name(entry.name)
+    and are_parents_in(
+      entry.parents,
+      row.under("seed parent", header),
+      row.under("pollen parent", header),
+    )
+    and if entry.season is some(dated) {
+      dated.label == row.under("season", header)
+    } else {
+      row.under("season", header) == "" and entry.parents is none
+    }
+}
+
+pub spec fn are_read_from(entries: [Entry], sheet: Sheet) -> Bool {
+  header = sheet.header else return entries.is_empty()
+  entries.size == sheet.rows.size
+    and every id, entry in entries { is_read_from(entry, header, sheet.rows[id]) }
+}
+
+pub fn split(text: Str) -> Sheet {
   (first_line, _) = text.trim_start().cut('\n')
   var reader = csv.reader(text, csv.guess_separator(first_line))
-  var header: Columns? = none
+  var sheet = Sheet { header: none, rows: [], damage: none }
   loop {
     has_row = reader.next() catch e {
-      mistakes.push(Mistake { line: e.line, message: "{e.kind.message()}" })
+      sheet.damage = Mistake { line: e.line, message: "{e.kind.message()}" }
       break
     }
 
@@ -33,35 +85,58 @@ pub fn read_all(text: Str) -> List<Entry> {
 
     cells = reader.row.map(cell => unicode.words(cell).join(" "))
     if cells.all(cell => cell.is_empty()) { continue }
-    if header is some(columns) {
-      entries.push(read_row(cells, columns, reader.line)) catch mistake { mistakes.push(mistake) }
+    if sheet.header is none {
+      headings = cells.map(cell => cell.lower_ascii().replace("_", " ").replace("-", " "))
+      sheet.header = Row { line: reader.line, cells: headings }
     } else {
-      header = find_columns(cells, reader.line) catch mistake { fail Mistakes { all: [mistake] } }
+      sheet.rows.push(Row { line: reader.line, cells })
     }
   }
 
+  sheet
+}
+
+// Fails with the mistakes of all the rows, so that they can be mended in one go.
+pub fn read_all(sheet: Sheet) -> List<Entry> {
+  // There's an entry for each row, which says what that row's cells say.
+  claim if succeeds { sheet.damage is none and are_read_from(result, sheet) }
+
+  var entries = List<Entry>(), mistakes = List<Mistake>()
+  if sheet.header is some(header) {
+    columns = find_columns(header) catch mistake { fail Mistakes { all: [mistake] } }
+    for at, row in sheet.rows {
+      invariant if mistakes.is_empty() {
+        entries.size == at
+          and every id, entry in entries { is_read_from(entry, header, sheet.rows[id]) }
+      }
+
+      entries.push(read_row(row, columns)) catch mistake { mistakes.push(mistake) }
+    }
+  }
+
+  if sheet.damage is some(mistake) { mistakes.push(mistake) }
   if not mistakes.is_empty() { fail Mistakes { all: mistakes } }
   entries
 }
 
-fn find_columns(cells: [Text], line: Int) -> Columns {
-  headings = cells.map(cell => cell.lower_ascii().replace("_", " ").replace("-", " "))
+fn find_columns(header: Row) -> Columns {
   Columns {
-    lot: required_column(headings, "lot", line),
-    season: required_column(headings, "season", line),
-    seed: required_column(headings, "seed parent", line),
-    pollen: required_column(headings, "pollen parent", line),
-    note: headings.find_where(heading => heading == "note" or heading == "notes"),
-    count: headings.size,
+    lot: required_column(header, "lot"),
+    season: required_column(header, "season"),
+    seed: required_column(header, "seed parent"),
+    pollen: required_column(header, "pollen parent"),
+    note: header.cells.find_where(heading => heading == "note" or heading == "notes"),
+    count: header.cells.size,
   }
 }
 
-fn required_column(headings: [Text], name: Str, line: Int) -> Int {
-  if headings.count(heading => heading == name) > 1 {
+fn required_column(header: Row, name: Str) -> Int {
+  Row { line, cells } = header
+  if cells.count(heading => heading == name) > 1 {
     fail Mistake { line, message: "the header has more than one \"{name}\" column" }
   }
 
-  headings.find_where(heading => heading == name)
+  cells.find_where(heading => heading == name)
     else fail Mistake { line, message: "the header has no \"{name}\" column" }
 }
 
@@ -70,7 +145,8 @@ fn cell_at(cells: [Text], column: Int) -> Str {
   if column < cells.size { cells[column] } else { "" }
 }
 
-fn read_row(cells: [Text], columns: Columns, line: Int) -> Entry {
+fn read_row(row: Row, columns: Columns) -> Entry {
+  Row { line, cells } = row
   if cells.size > columns.count and cells[columns.count..].any(cell => not cell.is_empty()) {
     fail Mistake { line, message: "the row has more cells than the header (is a comma unquoted?)" }
   }

@@ -1,7 +1,9 @@
 const header = "lot,season,seed parent,pollen parent,note\n"
 
+fn entries_in(text: Str) -> List<Entry> { read_all(split(text)) }
+
 fn mistakes_in(text: Str) -> List<Text> {
-  _ = read_all(text) catch e {
+  _ = entries_in(text) catch e {
     return e.all.map(mistake => "{mistake.line}: {mistake.message}")
   }
 
@@ -9,7 +11,7 @@ fn mistakes_in(text: Str) -> List<Text> {
 }
 
 test "a row gives a lot, its season, its parents and a note" {
-  expect read_all(header + "F1, 2020 ,Big  Red,Wild,\"tall,\nlate\"") == [
+  expect entries_in(header + "F1, 2020 ,Big  Red,Wild,\"tall,\nlate\"") == [
     Entry {
       line: 2,
       name: "F1",
@@ -22,13 +24,13 @@ test "a row gives a lot, its season, its parents and a note" {
 
 test "a founder needs only a name" {
   row = each("Wild", "Wild,,,", "Wild,,?,?", "Wild,,,,,,")
-  expect read_all(header + row)
+  expect entries_in(header + row)
     == [Entry { line: 2, name: "Wild", season: none, parents: none, note: "" }]
 }
 
 test "every way to say that the pollen isn't known" {
   pollen = each("", ",", ", ", ",?", ",OP", ",open", ",Unknown")
-  expect read_all(header + "B,2020,A" + pollen)[0].parents
+  expect entries_in(header + "B,2020,A" + pollen)[0].parents
     == Parents { seed: "A", pollen: :unknown }
 }
 
@@ -40,7 +42,7 @@ test read_pollen {
 
 test "a spreadsheet's export is read, whatever its separator and the order of its columns" {
   text = "\u{feff}Pollen_Parent,Bed,LOT,Seed-parent,Season\r\n,,,,\r\nP,7,C,S,2020\r\n"
-  entries = read_all(text.replace(",", each(",", ";", "\t")))
+  entries = entries_in(text.replace(",", each(",", ";", "\t")))
   expect entries.size == 1 and entries[0].line == 3 and entries[0].name == "C"
   expect entries[0].parents == Parents { seed: "S", pollen: :lot("P") }
 }

@@ -12,7 +12,7 @@ pub type Notebook {
 }
 
 pub fn parse(text: Str) -> Notebook {
-  entries = entry.read_all(text)
+  entries = entry.read_all(entry.split(text))
   var ids = Map<Text, Int>()
   for id, each in entries { _ = ids.get_or_insert(unicode.name_key(each.name), id) }
 
