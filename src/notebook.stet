@@ -5,19 +5,59 @@ import ./entry { Entry, Mistake, Mistakes }
 import ./pedigree { Lot, Origin, Pedigree }
 import ./season { Season }
 
+part proofs/notebook
+
 pub type Notebook {
   lots: List<Lot>,          // These are in the file's order.
   ids: Map<Text, Int>,      // The keys come from `unicode.name_key`.
   oldest_first: List<Int>,  // By season, and with parents before their offspring.
+  pub readonly entries: ProofOnly<List<Entry>>,
+}
+  claim are_linked(@lots, @entries), is_index_of(@ids, @entries), has_every_name(@ids, @entries)
+
+pub spec fn is_same_name(a: Str, b: Str) -> Bool { unicode.name_key(a) == unicode.name_key(b) }
+
+pub spec fn is_named(names: [Text], id: Int, name: Str) -> Bool {
+  0 <= id < names.size and is_same_name(names[id], name)
 }
 
-pub fn parse(text: Str) -> Notebook {
-  entries = entry.read_all(entry.split(text))
-  var ids = Map<Text, Int>()
-  for id, each in entries { _ = ids.get_or_insert(unicode.name_key(each.name), id) }
+// Whether a lot says what its entry does. `names` are those of the list that its parents are in.
+pub spec fn agrees_with(lot: Lot, names: [Text], entry: Entry) -> Bool {
+  if lot.name != entry.name or lot.season != entry.season or lot.note != entry.note { return false }
+  named = entry.parents else return lot.origin is :founder
+  match (lot.origin, named.pollen) {
+    (:open(seed), :unknown) | (:selfed(seed), :own) => is_named(names, seed, named.seed)
+    (:cross(seed, pollen), :sib) => is_named(names, seed, named.seed) and pollen == seed
+    (:selfed(seed), :lot(name)) =>
+      is_named(names, seed, named.seed) and is_same_name(named.seed, name)
+    (:cross(seed, pollen), :lot(name)) => is_named(names, seed, named.seed)
+      and is_named(names, pollen, name)
+      and not is_same_name(named.seed, name)
+    else => false
+  }
+}
 
+pub fn parse(text: Str) -> Notebook { of(entry.read_all(entry.split(text))) }
+
+pub fn of(entries: [Entry]) -> Notebook {
+  claim if succeeds { result.entries == entries }
+
+  // A notebook is refused if two rows have the same name.
+  claim if succeeds {
+    every id, each in entries {
+      every other in entries[..id] { not is_same_name(each.name, other.name) }
+    }
+  }
+
+  ids = index_by_name(entries)
   var lots = List<Lot>(), mistakes = seasons_in_two_styles(entries)
   for id in 0..entries.size {
+    invariant if mistakes.is_empty() {
+      lots.size == id and every at, lot in lots {
+        is_linked(lot, entries, at) and ids.get(unicode.name_key(entries[at].name)) == at
+      }
+    }
+
     lots.push(link(entries, ids, id)) catch mistake { mistakes.push(mistake) }
   }
 
@@ -31,7 +71,7 @@ pub fn parse(text: Str) -> Notebook {
 
   // The sort is stable, and no parent is later than its offspring, so parents stay first.
   oldest_first = parents_first.map(id => Int(id)).sorted_by(id => season.order_of(lots[id].season))
-  Notebook { lots, ids, oldest_first }
+  Notebook { lots, ids, oldest_first, entries: proof_only(entries) }
 }
 
 // Returns none if there's no such lot.
@@ -54,7 +94,27 @@ fn parent_graph(lots: [Lot]) -> graph.Graph {
   graph.Graph.of(lots, (edges, lot) => edges.add_all(lot.origin.parents()))
 }
 
+// If several entries have one name, this finds the first of them.
+fn index_by_name(entries: [Entry]) -> Map<Text, Int> {
+  claim is_index_of(result, entries)
+  claim every each in entries { result.has(unicode.name_key(each.name)) }
+
+  var ids = Map<Text, Int>()
+  for id, each in entries {
+    invariant is_index_of(ids, entries)
+    invariant every done in entries[..id] { ids.has(unicode.name_key(done.name)) }
+
+    _ = ids.get_or_insert(unicode.name_key(each.name), id)
+  }
+
+  ids
+}
+
 fn link(entries: [Entry], ids: Map<Text, Int>, id: Int) -> Lot {
+  proved require is_index_of(ids, entries)
+  claim if succeeds { is_linked(result, entries, id) }
+  claim if succeeds and ids.get(unicode.name_key(entries[id].name)) is some(first) { first == id }
+
   Entry { line, name, season, parents, note } = entries[id]
   if ids.get(unicode.name_key(name)) is some(first) and first != id {
     fail Mistake { line, message: "\"{name}\" is already on line {entries[first].line}" }

@@ -4,8 +4,10 @@ import unicode
 // A year's seasons have either names or numbers. The two can't be put in order with each other.
 pub type Style = whole_year | named | numbered
 
+pub type Year = Int where 0 <= it <= 9999
+
 pub data Season {
-  year: Int,
+  year: Year,
   part: Int,  // The position in the year from 1, or 0 if only the year was given.
   style: Style,
   label: Text,  // This is how the breeder wrote it.
@@ -36,8 +38,8 @@ pub fn parse(label: Str) -> Season? {
   }
 }
 
-fn parse_year(word: Str) -> Int? {
-  if word.size == 4 and word.parse_digits(10) is some(year) { Int.of(year) } else { none }
+fn parse_year(word: Str) -> Year? {
+  if word.size == 4 and word.parse_digits(10) is some(year) { Year.of(year) } else { none }
 }
 
 // Numbers go up to 12, so that months can serve as seasons.

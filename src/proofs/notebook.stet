@@ -1,0 +1,26 @@
+// Terms and lemmas that the proofs about a notebook use, and that its claims don't.
+part of notebook
+
+spec fn is_index_of(ids: Map<Text, Int>, entries: [Entry]) -> Bool {
+  every key, id in ids {
+    0 <= id < entries.size and key == unicode.name_key(entries[id].name)
+  }
+}
+
+spec fn has_every_name(ids: Map<Text, Int>, entries: [Entry]) -> Bool {
+  every id, each in entries { ids.get(unicode.name_key(each.name)) == id }
+}
+
+spec fn is_linked(lot: Lot, entries: [Entry], id: Int) -> Bool {
+  0 <= id < entries.size
+    and agrees_with(lot, entries.map(each => each.name), entries[id])
+    and every parent, each in entries {
+      if lot.origin.has_parent(parent) {
+        season.order_of(each.season) <= season.order_of(lot.season)
+      }
+    }
+}
+
+spec fn are_linked(lots: [Lot], entries: [Entry]) -> Bool {
+  lots.size == entries.size and every id, lot in lots { is_linked(lot, entries, id) }
+}
