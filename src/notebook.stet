@@ -14,6 +14,7 @@ pub type Notebook {
   pub readonly entries: ProofOnly<List<Entry>>,
 }
   claim are_linked(@lots, @entries), is_index_of(@ids, @entries), has_every_name(@ids, @entries)
+  claim is_parents_first(@oldest_first, @lots), is_by_season(@oldest_first, @lots)
 
 pub spec fn is_same_name(a: Str, b: Str) -> Bool { unicode.name_key(a) == unicode.name_key(b) }
 
@@ -65,13 +66,32 @@ pub fn of(entries: [Entry]) -> Notebook {
     fail Mistakes { all: mistakes.sorted_by(mistake => mistake.line) }
   }
 
-  parents_first = parent_graph(lots).reverse_toposort() catch cycle {
+  oldest_first = sort_oldest_first(lots) catch cycle {
     fail Mistakes { all: [own_ancestor(entries, cycle)] }
   }
 
-  // The sort is stable, and no parent is later than its offspring, so parents stay first.
-  oldest_first = parents_first.map(id => Int(id)).sorted_by(id => season.order_of(lots[id].season))
   Notebook { lots, ids, oldest_first, entries: proof_only(entries) }
+}
+
+fn sort_oldest_first(lots: [Lot]) -> List<Int> {
+  proved require has_no_later_parents(lots)
+  claim if succeeds {
+    is_parents_first(result, lots) and is_by_season(result, lots)
+  }
+
+  parents_first = sort_parents_first(lots)
+
+  // The sort is stable, and no parent is later than its offspring, so parents stay first.
+  parents_first.sorted_by(id => season.order_of(lots[id].season))
+}
+
+fn sort_parents_first(lots: [Lot]) -> List<Int> {
+  claim if succeeds { is_parents_first(result, lots) }
+
+  parents = parent_graph(lots)
+  order = parents.reverse_toposort()
+  proof pigeonhole(range_list(0, lots.size), id => u32(id), order)
+  order.map(id => Int(id))
 }
 
 // Returns none if there's no such lot.
@@ -91,7 +111,25 @@ pub fn Notebook.history_of(self, name: Str) -> Pedigree? {
 }
 
 fn parent_graph(lots: [Lot]) -> graph.Graph {
-  graph.Graph.of(lots, (edges, lot) => edges.add_all(lot.origin.parents()))
+  claim result.node_count == lots.size
+  claim every id, lot in lots {
+    every parent in 0..lots.size {
+      if lot.origin.has_parent(parent) { result.has_edge(id, u32.wrap(parent)) }
+    }
+  }
+
+  var edges = List<(Int, Int)>()
+  for id, lot in lots {
+    invariant every child in 0..id {
+      every parent in 0..lots.size {
+        if lots[child].origin.has_parent(parent) { edges.has((child, parent)) }
+      }
+    }
+
+    for parent in lot.origin.parents() { edges.push((id, parent)) }
+  }
+
+  graph.Graph.from_edges(lots.size, edges) else panic("each parent is one of the lots")
 }
 
 // If several entries have one name, this finds the first of them.

@@ -24,3 +24,32 @@ spec fn is_linked(lot: Lot, entries: [Entry], id: Int) -> Bool {
 spec fn are_linked(lots: [Lot], entries: [Entry]) -> Bool {
   lots.size == entries.size and every id, lot in lots { is_linked(lot, entries, id) }
 }
+
+spec fn has_no_later_parents(lots: [Lot]) -> Bool {
+  every lot in lots {
+    every id, parent in lots {
+      if lot.origin.has_parent(id) {
+        season.order_of(parent.season) <= season.order_of(lot.season)
+      }
+    }
+  }
+}
+
+// Whether the order has each lot once, after its parents.
+spec fn is_parents_first(order: [Int], lots: [Lot]) -> Bool {
+  (every id in order { 0 <= id < lots.size })
+    and (every id in 0..lots.size { order.has(id) })
+    and every late in 0..order.size {
+      not lots[order[late]].origin.has_parent(order[late]) and every early in 0..late {
+        order[early] != order[late] and not lots[order[early]].origin.has_parent(order[late])
+      }
+    }
+}
+
+spec fn is_by_season(order: [Int], lots: [Lot]) -> Bool {
+  (every id in order { 0 <= id < lots.size }) and every late in 0..order.size {
+    every early in 0..late {
+      season.order_of(lots[order[early]].season) <= season.order_of(lots[order[late]].season)
+    }
+  }
+}
