@@ -71,6 +71,9 @@ pub spec fn are_read_from(entries: [Entry], sheet: Sheet) -> Bool {
     and every id, entry in entries { is_read_from(entry, header, sheet.rows[id]) }
 }
 
+// Trims the text, and leaves one space between its words.
+pub fn tidy(text: Str) -> Text { unicode.words(text).join(" ") }
+
 pub fn split(text: Str) -> Sheet {
   (first_line, _) = text.trim_start().cut('\n')
   var reader = csv.reader(text, csv.guess_separator(first_line))
@@ -83,7 +86,7 @@ pub fn split(text: Str) -> Sheet {
 
     if not has_row { break }
 
-    cells = reader.row.map(cell => unicode.words(cell).join(" "))
+    cells = reader.row.map(cell => tidy(cell))
     if cells.all(cell => cell.is_empty()) { continue }
     if sheet.header is none {
       headings = cells.map(cell => cell.lower_ascii().replace("_", " ").replace("-", " "))

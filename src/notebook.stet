@@ -94,20 +94,81 @@ fn sort_parents_first(lots: [Lot]) -> List<Int> {
   order.map(id => Int(id))
 }
 
+// Whether each lot of the history says what one of the entries does.
+pub spec fn is_traced_from(lots: [Lot], entries: [Entry]) -> Bool {
+  every lot in lots {
+    any each in entries { agrees_with(lot, lots.map(parent => parent.name), each) }
+  }
+}
+
 // Returns none if there's no such lot.
 pub fn Notebook.history_of(self, name: Str) -> Pedigree? {
-  chosen = try @ids.get(unicode.name_key(unicode.words(name).join(" ")))
+  claim (result is not none) == @entries.any(each => is_same_name(each.name, entry.tidy(name)))
+  claim if result is some(history) {
+    is_same_name(history.lots[history.lots.size - 1].name, entry.tidy(name))
+  }
 
-  // allow(slow-guard): the loop is over one item.
-  is_in_history = parent_graph(@lots).reached([chosen])
+  // Each lot has the parents that its entry names, in the same roles, and no lot is there twice.
+  claim if result is some(history) { is_traced_from(history.lots, @entries) }
+  claim if result is some(history) {
+    every id, lot in history.lots {
+      every earlier in 0..id { not is_same_name(lot.name, history.lots[earlier].name) }
+    }
+  }
+
+  claim if result is some(history) {
+    every id, lot in history.lots {
+      every earlier in 0..id {
+        season.order_of(history.lots[earlier].season) <= season.order_of(lot.season)
+      }
+    }
+  }
+
+  chosen = try @ids.get(unicode.name_key(entry.tidy(name)))
+  is_in_history = @mark_history(chosen)
   var lots = List<Lot>(), new_ids = List.filled(@lots.size, -1)
-  for id in @oldest_first {
+  spec var sources = List<Int>()
+  for at, id in @oldest_first {
+    invariant are_picked_from(sources, @oldest_first[..at], is_in_history, new_ids)
+    invariant are_copies(lots, sources, @lots, new_ids)
+    invariant is_by_season(sources, @lots)
+
     if not is_in_history[id] { continue }
     new_ids[id] = lots.size
     lots.push(Lot { ..@lots[id], origin: @lots[id].origin.renumbered(new_ids) })
+    spec sources.push(id)
   }
 
-  Pedigree { lots }
+  proof copies_end_with_chosen(self, chosen, is_in_history, lots, sources, new_ids)
+  proof copies_agree(self, is_in_history, lots, sources, new_ids)
+  Pedigree.new(lots)
+}
+
+// Marks the chosen lot and its ancestors.
+fn Notebook.mark_history(self, chosen: Int) -> List<Bool> {
+  require 0 <= chosen < @lots.size
+  claim is_history_of(chosen, result, @lots)
+
+  var is_marked = List.filled(@lots.size, false)
+  is_marked[chosen] = true
+  for at, id in reverse @oldest_first {
+    invariant has_only_ancestors(chosen, is_marked, @lots) and is_marked[chosen]
+    invariant every done in at..@oldest_first.size {
+      marks_parents_of(@oldest_first[done], is_marked, @lots)
+    }
+
+    if not is_marked[id] { continue }
+    match @lots[id].origin {
+      :founder => {}
+      :selfed(parent) | :open(parent) => is_marked[parent] = true
+      :cross(seed, pollen) => {
+        is_marked[seed] = true
+        is_marked[pollen] = true
+      }
+    }
+  }
+
+  is_marked
 }
 
 fn parent_graph(lots: [Lot]) -> graph.Graph {

@@ -11,8 +11,23 @@ pub type Origin =
 pub data Lot { name: Text, season: Season?, origin: Origin, note: Text = "" }
 
 // The lots are in order of season, and the chosen one is last.
-pub data Pedigree { lots: List<Lot> }
+pub type Pedigree { pub readonly lots: List<Lot> }
   where lots.size > 0, every id, lot in lots { lot.origin.has_parents_before(id) }
+  claim are_ancestors_of_last(@lots)
+
+// Whether each lot but the last is a parent of a later one.
+pub spec fn are_ancestors_of_last(lots: [Lot]) -> Bool {
+  every id in 0..lots.size - 1 {
+    any child in id + 1..lots.size { lots[child].origin.has_parent(id) }
+  }
+}
+
+pub fn Pedigree.new(take lots: List<Lot>) -> Pedigree {
+  proved require lots.size > 0, every id, lot in lots { lot.origin.has_parents_before(id) }
+  proved require are_ancestors_of_last(lots)
+
+  Pedigree { lots }
+}
 
 pub fn Origin.has_parents_before(self, id: Int) -> Bool {
   match self {

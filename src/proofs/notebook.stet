@@ -53,3 +53,117 @@ spec fn is_by_season(order: [Int], lots: [Lot]) -> Bool {
     }
   }
 }
+
+spec fn has_only_ancestors(chosen: Int, is_marked: [Bool], lots: [Lot]) -> Bool {
+  is_marked.size == lots.size and every id in 0..lots.size {
+    if is_marked[id] and id != chosen {
+      any child in 0..lots.size { is_marked[child] and lots[child].origin.has_parent(id) }
+    }
+  }
+}
+
+spec fn marks_parents_of(child: Int, is_marked: [Bool], lots: [Lot]) -> Bool {
+  is_marked.size == lots.size and 0 <= child < lots.size and every id in 0..lots.size {
+    if is_marked[child] and lots[child].origin.has_parent(id) { is_marked[id] }
+  }
+}
+
+// Whether the marks are on the chosen lot, on the parents of each marked lot, and on no others.
+spec fn is_history_of(chosen: Int, is_marked: [Bool], lots: [Lot]) -> Bool {
+  has_only_ancestors(chosen, is_marked, lots)
+    and 0 <= chosen < lots.size
+    and is_marked[chosen]
+    and every child in 0..lots.size { marks_parents_of(child, is_marked, lots) }
+}
+
+// Whether `sources` has the marked ones of the `ids`, and `new_ids` has their positions in it.
+spec fn are_picked_from(sources: [Int], ids: [Int], is_marked: [Bool], new_ids: [Int]) -> Bool {
+  new_ids.size == is_marked.size
+    and (every new, id in sources {
+      0 <= id < new_ids.size and is_marked[id] and new_ids[id] == new and ids.has(id)
+    })
+    and every id in ids {
+      0 <= id < new_ids.size
+        and if is_marked[id] {
+          0 <= new_ids[id] < sources.size and sources[new_ids[id]] == id
+        }
+    }
+}
+
+spec fn are_copies(lots: [Lot], sources: [Int], originals: [Lot], new_ids: [Int]) -> Bool {
+  lots.size == sources.size and every new, lot in lots {
+    0 <= sources[new] < originals.size
+      and is_copy(lot, originals[sources[new]], new_ids)
+      and lot.origin.has_parents_before(new)
+  }
+}
+
+spec fn is_copy(lot: Lot, original: Lot, new_ids: [Int]) -> Bool {
+  lot.name == original.name
+    and lot.season == original.season
+    and lot.note == original.note
+    and original.origin.has_parents_before(new_ids.size)
+    and lot.origin == original.origin.renumbered(new_ids)
+}
+
+proof fn copies_end_with_chosen(
+  book: Notebook,
+  chosen: Int,
+  is_marked: [Bool],
+  lots: [Lot],
+  sources: [Int],
+  new_ids: [Int],
+) {
+  require is_history_of(chosen, is_marked, book.lots)
+  require are_picked_from(sources, book.oldest_first, is_marked, new_ids)
+  require are_copies(lots, sources, book.lots, new_ids)
+  claim lots.size > 0 and sources[lots.size - 1] == chosen and pedigree.are_ancestors_of_last(lots)
+
+  prove every id in 0..book.lots.size {
+    if is_marked[id] {
+      0 <= new_ids[id] < sources.size and sources[new_ids[id]] == id
+    }
+  }
+
+  prove every new in 0..lots.size {
+    if sources[new] != chosen {
+      any child in new + 1..lots.size { lots[child].origin.has_parent(new) }
+    }
+  } by {
+    prove every child in 0..book.lots.size {
+      if is_marked[child] and book.lots[child].origin.has_parent(sources[new]) {
+        new < new_ids[child] < lots.size and lots[new_ids[child]].origin.has_parent(new)
+      }
+    }
+  }
+
+  prove sources[lots.size - 1] == chosen
+  prove every new in 0..lots.size - 1 { sources[new] != chosen }
+}
+
+proof fn copies_agree(
+  book: Notebook,
+  is_marked: [Bool],
+  lots: [Lot],
+  sources: [Int],
+  new_ids: [Int],
+) {
+  require every child in 0..book.lots.size { marks_parents_of(child, is_marked, book.lots) }
+  require are_picked_from(sources, book.oldest_first, is_marked, new_ids)
+  require are_copies(lots, sources, book.lots, new_ids)
+  claim is_traced_from(lots, book.entries)
+
+  prove every id in 0..book.lots.size {
+    if is_marked[id] {
+      0 <= new_ids[id] < lots.size and lots[new_ids[id]].name == book.entries[id].name
+    }
+  }
+
+  prove every new, lot in lots {
+    agrees_with(lot, lots.map(parent => parent.name), book.entries[sources[new]])
+  } by {
+    prove is_linked(book.lots[sources[new]], book.entries, sources[new])
+    prove marks_parents_of(sources[new], is_marked, book.lots)
+    cases lot.origin
+  }
+}
