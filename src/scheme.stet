@@ -16,7 +16,38 @@ pub data Run { method: Method, start: Int, made: List<Int> }
 pub type Step = founder | open(seed: Int) | cross(seed: Int, pollen: Int) | run(Run)
 
 // There's a step for each lot, which is none if the lot is folded into a run.
-pub data Scheme { lots: List<Lot>, steps: List<Step?> }
+pub type Scheme { pub readonly lots: List<Lot>, pub readonly steps: List<Step?> }
+  claim @steps.size == @lots.size, @lots.size > 0, pedigree.are_ancestors_of_last(@lots)
+  claim every id, lot in @lots { lot.origin.has_parents_before(id) }
+
+  // Each step has the notebook's parents in the notebook's roles, and a run's count is exact.
+  claim every id, step in @steps {
+    if step is some(shown) { tells_the_truth(@lots, id, shown) }
+  }
+
+  // The chosen lot is shown, and so is every lot that a step names.
+  claim @steps[@steps.size - 1] is not none
+  claim every step in @steps {
+    every id in 0..@steps.size {
+      if step is some(shown) and shown.origin().has_parent(id) { @steps[id] is not none }
+    }
+  }
+
+  // Each lot is drawn or counted by exactly one step, and no lot inside a run is drawn too.
+  claim accounts_for_each_lot_once(@steps)
+  claim every step in @steps {
+    if step is some(shown) { counts_only_hidden_lots(shown, @steps) }
+  }
+
+  // A lot with two offspring in the history is never hidden.
+  claim every id in 0..@lots.size {
+    if has_two_offspring(@lots, id) { @steps[id] is not none }
+  }
+
+  // A lot from unknown pollen is always shown as that.
+  claim every id, lot in @lots {
+    if lot.origin is :open(seed) { @steps[id] == Step.open(seed) }
+  }
 
 // One generation of a run, and the lot that it carried on from.
 data Link { method: Method, previous: Int }
@@ -91,40 +122,55 @@ spec fn has_two_offspring(lots: [Lot], id: Int) -> Bool {
   }
 }
 
-pub fn condense(history: Pedigree) -> Scheme {
-  claim result.lots == history.lots and result.steps.size == history.lots.size
+// Whether the step of lot `owner` accounts for lot `id`, by drawing it or by counting it in a run.
+spec fn accounts_for(steps: [Step?], owner: Int, id: Int) -> Bool {
+  some(some(step)) = steps.get(owner) else return false
+  if step is :run(run) { run.made.has(id) } else { owner == id }
+}
 
-  // Each step has the notebook's parents in the notebook's roles, and a run's count is exact.
-  claim every id, step in result.steps {
-    if step is some(shown) { tells_the_truth(history.lots, id, shown) }
+spec fn accounts_for_each_lot_once(steps: [Step?]) -> Bool {
+  every id in 0..steps.size {
+    (any owner in 0..steps.size { accounts_for(steps, owner, id) })
+      and every owner in 0..steps.size {
+        every other in 0..owner {
+          not (accounts_for(steps, owner, id) and accounts_for(steps, other, id))
+        }
+      }
   }
+}
 
-  // The chosen lot is shown, and so is every lot that a step names.
-  claim result.steps[result.steps.size - 1] is not none
-  claim every step in result.steps {
-    every id in 0..result.steps.size {
-      if step is some(shown) and shown.origin().has_parent(id) { result.steps[id] is not none }
+// Whether each lot inside a run is older than the one before it, and has no step of its own.
+spec fn counts_only_hidden_lots(step: Step, steps: [Step?]) -> Bool {
+  if step is :run(run) {
+    every at in 1..run.made.size {
+      0 <= run.made[at] < run.made[at - 1] and steps.get(run.made[at]) is some(none)
     }
   }
+}
 
-  // A lot with two offspring in the history is never hidden.
-  claim every id in 0..history.lots.size {
-    if has_two_offspring(history.lots, id) { result.steps[id] is not none }
-  }
+pub fn condense(history: Pedigree) -> Scheme {
+  claim result.lots == history.lots
 
-  // A lot from unknown pollen is always shown as that.
-  claim every id, lot in history.lots {
-    if lot.origin is :open(seed) { result.steps[id] == Step.open(seed) }
-  }
+  steps = fold(history)
+  proof one_step_accounts_for_each(steps, history.lots)
+  Scheme { lots: history.lots, steps }
+}
+
+fn fold(history: Pedigree) -> List<Step?> {
+  claim is_folding(result, history.lots)
 
   links = find_links(history.lots)
   is_hidden = find_hidden(history.lots, links)
   var steps = List<Step?>()
   for id in 0..history.lots.size {
+    invariant steps.size == id
+      and every at, step in steps { is_step_of(at, step, history.lots, is_hidden) }
+
     steps.push(if is_hidden[id] { none } else { step_for(id, history.lots, links, is_hidden) })
   }
 
-  Scheme { lots: history.lots, steps }
+  proof steps_are_a_folding(steps, history.lots, is_hidden)
+  steps
 }
 
 fn find_links(lots: [Lot]) -> List<Link?> {
@@ -212,6 +258,7 @@ fn step_for(id: Int, lots: [Lot], links: [Link?], is_hidden: [Bool]) -> Step {
   proved require are_links_for(links, lots), hides_only_inside_runs(is_hidden, lots, links)
   claim tells_the_truth(lots, id, result)
   claim names_no_hidden_lot(result, is_hidden)
+  claim hides_its_inner_lots(result, is_hidden)
 
   last = links[id] else return match lots[id].origin {
     :founder => :founder
@@ -224,6 +271,7 @@ fn step_for(id: Int, lots: [Lot], links: [Link?], is_hidden: [Bool]) -> Step {
   while is_hidden[start] {
     // The run grows backward a generation at a time, so its size is its count.
     invariant made.size > 0 and made[0] == id and is_unbroken(lots, last.method, start, made)
+    invariant every at in 1..made.size { is_hidden[made[at]] }
 
     made.push(start)
     start = (links[start] else panic("a hidden lot has a link")).previous

@@ -1,4 +1,4 @@
-// Terms that the proof of `condense` uses, and that its claims don't.
+// Terms and lemmas that the proof of `condense` uses, and that its claims don't.
 part of scheme
 
 spec fn is_link_for(link: Link?, origin: Origin) -> Bool {
@@ -44,5 +44,134 @@ spec fn describes(offspring: Offspring, lots: [Lot], done: Int, id: Int) -> Bool
     :one(only) => id < only < done
       and every child in 0..done { lots[child].origin.has_parent(id) == (child == only) }
     :several => true
+  }
+}
+
+spec fn is_folding(steps: [Step?], lots: [Lot]) -> Bool {
+  steps.size == lots.size
+    and lots.size > 0
+    and pedigree.are_ancestors_of_last(lots)
+    and (every id, lot in lots { lot.origin.has_parents_before(id) })
+    and every id in 0..steps.size {
+      if steps[id] is some(step) {
+        tells_the_truth(lots, id, step)
+          and counts_only_hidden_lots(step, steps)
+          and every parent in 0..steps.size {
+            if step.origin().has_parent(parent) { steps[parent] is not none }
+          }
+      } else {
+        id < steps.size - 1 and not has_two_offspring(lots, id) and lots[id].origin is not :open(_)
+      }
+    }
+}
+
+spec fn hides_its_inner_lots(step: Step, is_hidden: [Bool]) -> Bool {
+  if step is :run(run) {
+    every at in 1..run.made.size { is_hidden.get(run.made[at]) == true }
+  }
+}
+
+spec fn is_step_of(id: Int, step: Step?, lots: [Lot], is_hidden: [Bool]) -> Bool {
+  0 <= id < lots.size
+    and is_hidden.size == lots.size
+    and if step is some(shown) {
+      not is_hidden[id]
+        and tells_the_truth(lots, id, shown)
+        and names_no_hidden_lot(shown, is_hidden)
+        and hides_its_inner_lots(shown, is_hidden)
+    } else {
+      is_hidden[id]
+        and id < lots.size - 1
+        and not has_two_offspring(lots, id)
+        and lots[id].origin is not :open(_)
+    }
+}
+
+proof fn steps_are_a_folding(steps: [Step?], lots: [Lot], is_hidden: [Bool]) {
+  require steps.size == lots.size, lots.size > 0, pedigree.are_ancestors_of_last(lots)
+  require every id, lot in lots { lot.origin.has_parents_before(id) }
+  require every id, step in steps { is_step_of(id, step, lots, is_hidden) }
+  claim is_folding(steps, lots)
+
+  prove every id, step in steps { is_hidden[id] == (step is none) }
+  prove every step in steps {
+    if step is some(shown) { counts_only_hidden_lots(shown, steps) }
+  }
+}
+
+proof fn one_step_accounts_for_each(steps: [Step?], lots: [Lot]) {
+  require is_folding(steps, lots)
+  claim accounts_for_each_lot_once(steps)
+
+  prove every id in 0..steps.size {
+    any owner in 0..steps.size { accounts_for(steps, owner, id) }
+  } by {
+    some_step_accounts_for(id, steps, lots)
+  }
+
+  prove every id in 0..steps.size {
+    every owner in 0..steps.size {
+      every other in 0..steps.size {
+        if accounts_for(steps, owner, id) and accounts_for(steps, other, id) { owner == other }
+      }
+    }
+  } by {
+    one_step_accounts_for(id, owner, other, steps, lots)
+  }
+}
+
+// A hidden lot belongs to the same run as its only offspring.
+proof fn some_step_accounts_for(id: Int, steps: [Step?], lots: [Lot]) {
+  require is_folding(steps, lots), 0 <= id < steps.size
+  claim any owner in 0..steps.size { accounts_for(steps, owner, id) }
+  decreases steps.size - id
+
+  if steps[id] is not none {
+    prove accounts_for(steps, id, id)
+    return
+  }
+
+  prove every child in id + 1..lots.size {
+    if lots[child].origin.has_parent(id) {
+      any owner in 0..steps.size { accounts_for(steps, owner, id) }
+    }
+  } by {
+    some_step_accounts_for(child, steps, lots)
+    prove every owner in 0..steps.size {
+      if accounts_for(steps, owner, child) { accounts_for(steps, owner, id) }
+    } by {
+      hidden_parent_is_in_run(id, child, owner, steps, lots)
+    }
+  }
+}
+
+proof fn hidden_parent_is_in_run(id: Int, child: Int, owner: Int, steps: [Step?], lots: [Lot]) {
+  require is_folding(steps, lots), 0 <= id < child < steps.size, steps[id] is none
+  require lots[child].origin.has_parent(id), accounts_for(steps, owner, child)
+  claim accounts_for(steps, owner, id)
+
+  if steps[owner] is some(:run(run)) and run.made.find(child) is some(at) {
+    prove tells_the_truth(lots, owner, :run(run))
+    prove not Step.run(run).origin().has_parent(id)
+    prove at + 1 < run.made.size and run.made[at + 1] == id
+  }
+}
+
+proof fn one_step_accounts_for(id: Int, owner: Int, other: Int, steps: [Step?], lots: [Lot]) {
+  require is_folding(steps, lots), 0 <= id < steps.size
+  require accounts_for(steps, owner, id), accounts_for(steps, other, id)
+  claim owner == other
+  decreases steps.size - id
+
+  if steps[id] is none
+      and steps[owner] is some(:run(a))
+      and a.made.find(id) is some(in_a)
+      and steps[other] is some(:run(b))
+      and b.made.find(id) is some(in_b) {
+    prove in_a > 0 and in_b > 0
+    prove lots[a.made[in_a - 1]].origin.has_parent(id)
+      and lots[b.made[in_b - 1]].origin.has_parent(id)
+    prove a.made[in_a - 1] == b.made[in_b - 1]
+    one_step_accounts_for(a.made[in_a - 1], owner, other, steps, lots)
   }
 }
