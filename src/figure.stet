@@ -6,6 +6,8 @@
 import ./pedigree { Origin }
 import ./scheme { Scheme, Step }
 
+part proofs/figure
+
 // A cross or a run is named by the lot that it made.
 pub type Shape = lot(Int) | repeat(Int) | unknown_pollen | cross(Int) | run(Int)
 
@@ -40,13 +42,76 @@ pub spec fn has_seed_parents_on_left(figures: [Figure], scheme: Scheme) -> Bool 
   }
 }
 
+// Whether `above` is what belongs straight above `shape`. A lot has its run or its cross there, and
+// a run has the lot that was selfed or the cross that was repeated.
+pub spec fn belongs_above(above: Shape, shape: Shape, scheme: Scheme) -> Bool {
+  :lot(id) | :run(id) = shape else return false
+  some(some(step)) = scheme.steps.get(id) else return false
+  if shape is :lot(_) and step is :run(_) { return above == :run(id) }
+  match step.origin() {
+    :founder => false
+    :selfed(parent) => names(above, parent)
+    :open(_) | :cross(_, _) => above == :cross(id)
+  }
+}
+
+pub spec fn has_input(figures: [Figure], at: Int, side: Side) -> Bool {
+  any figure in figures { figure.leads_to == at and figure.side == side }
+}
+
+// Whether no two figures lead to the same one from the same side.
+pub spec fn have_own_places(figures: [Figure]) -> Bool {
+  every at, figure in figures {
+    every earlier in 0..at {
+      figures[earlier].leads_to != figure.leads_to or figures[earlier].side != figure.side
+    }
+  }
+}
+
+// Whether every figure has all that should lead to it, which for a cross is both parents.
+pub spec fn has_every_input(figures: [Figure], scheme: Scheme) -> Bool {
+  every at, figure in figures {
+    match figure.shape {
+      :cross(_) => has_input(figures, at, :left) and has_input(figures, at, :right)
+      :run(_) => has_input(figures, at, :above)
+      :lot(id) => scheme.steps.get(id) is some(some(:founder)) or has_input(figures, at, :above)
+      :repeat(_) | :unknown_pollen => true
+    }
+  }
+}
+
+// Whether the chosen lot is the root, and what leads to a lot or a run is what made it.
+pub spec fn follows_the_steps(figures: [Figure], scheme: Scheme) -> Bool {
+  figures.size > 0 and every at, figure in figures {
+    if figure.leads_to is some(next) {
+      0 <= next < at
+        and if figures[next].shape is not :cross(_) {
+          figure.side is :above and belongs_above(figure.shape, figures[next].shape, scheme)
+        }
+    } else {
+      at == 0 and figure.shape == :lot(scheme.lots.size - 1)
+    }
+  }
+}
+
+pub spec fn is_chart_of(figures: [Figure], scheme: Scheme) -> Bool {
+  has_seed_parents_on_left(figures, scheme)
+    and has_every_input(figures, scheme)
+    and have_own_places(figures)
+    and follows_the_steps(figures, scheme)
+}
+
 pub fn tree_of(scheme: Scheme) -> List<Figure> {
-  claim has_seed_parents_on_left(result, scheme)
+  claim is_chart_of(result, scheme)
 
   first_users = find_first_users(scheme)
   root = Figure { shape: :lot(scheme.lots.size - 1), leads_to: none, side: :above }
   var figures: List<Figure> = [root], at = 0
   while at < figures.size {
+    invariant is_tree_so_far(figures, at, scheme, first_users)
+    invariant have_own_places(figures)
+
+    spec earlier = figures
     match inputs_of(figures[at].shape, scheme, first_users) {
       :zero => {}
       :one(shape) => figures.push(Figure { shape, leads_to: at, side: :above })
@@ -56,15 +121,19 @@ pub fn tree_of(scheme: Scheme) -> List<Figure> {
       }
     }
 
+    proof inputs_extend_tree(earlier, figures, at, scheme, first_users)
     at += 1
   }
 
+  proof whole_tree_is_right(figures, scheme, first_users)
   figures
 }
 
 type Inputs = zero | one(Shape) | two(seed: Shape, pollen: Shape)
 
 fn inputs_of(shape: Shape, scheme: Scheme, first_users: [Int?]) -> Inputs {
+  claim result == expected_inputs(shape, scheme, first_users)
+
   match shape {
     :repeat(_) | :unknown_pollen => :zero
     :lot(id) if scheme.step_of(id) is :run(_) => :one(:run(id))

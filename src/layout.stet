@@ -15,8 +15,8 @@ pub data Layout {
 }
 
 pub fn of(scheme: Scheme) -> Layout {
-  // What leads to a cross is its seed parent, further left, or its pollen parent, further right.
-  claim figure.has_seed_parents_on_left(result.figures, scheme)
+  // Each cross has its seed parent, further left, and its pollen parent, further right.
+  claim figure.is_chart_of(result.figures, scheme)
   claim result.xs.size == result.figures.size and columns.keeps_sides(result.figures, result.xs)
 
   figures = figure.tree_of(scheme)

@@ -1,0 +1,120 @@
+// Terms and lemmas that the proof of `tree_of` uses, and that its claims don't.
+part of figure
+
+spec fn expected_parent(parent: Int, child: Int, first_users: [Int?]) -> Shape {
+  if first_users.get(parent) is some(some(user)) and user == child {
+    :lot(parent)
+  } else {
+    :repeat(parent)
+  }
+}
+
+// This is `inputs_of`, with an answer for every shape.
+spec fn expected_inputs(shape: Shape, scheme: Scheme, first_users: [Int?]) -> Inputs {
+  :lot(id) | :run(id) | :cross(id) = shape else return :zero
+  some(some(step)) = scheme.steps.get(id) else return :zero
+  if shape is :lot(_) and step is :run(_) { return :one(:run(id)) }
+  match step.origin() {
+    :founder => :zero
+    :selfed(parent) => :one(expected_parent(parent, id, first_users))
+    _ if shape is not :cross(_) => :one(:cross(id))
+    :open(seed) => :two(expected_parent(seed, id, first_users), :unknown_pollen)
+    :cross(seed, pollen) => :two(
+      expected_parent(seed, id, first_users),
+      if pollen == seed { :repeat(pollen) } else { expected_parent(pollen, id, first_users) },
+    )
+  }
+}
+
+spec fn Inputs.on(self, side: Side) -> Shape? {
+  match (self, side) {
+    (:one(shape), :above) | (:two(shape, _), :left) | (:two(_, shape), :right) => shape
+    else => none
+  }
+}
+
+// Whether the scheme has a step of the kind that the shape stands for.
+spec fn is_in_scheme(shape: Shape, scheme: Scheme) -> Bool {
+  match shape {
+    :lot(id) | :repeat(id) => scheme.steps.get(id) is some(some(_))
+    :run(id) => scheme.steps.get(id) is some(some(:run(_)))
+    :cross(id) =>
+      scheme.steps.get(id) is some(some(step)) and step.origin() is :open(_) | :cross(_, _)
+    :unknown_pollen => true
+  }
+}
+
+// Whether the first `done` figures have their inputs, and no others have any.
+spec fn is_tree_so_far(figures: [Figure], done: Int, scheme: Scheme, first_users: [Int?]) -> Bool {
+  0 <= done <= figures.size
+    and figures.size > 0
+    and (every at, figure in figures {
+      is_in_scheme(figure.shape, scheme)
+        and if figure.leads_to is some(next) {
+          0 <= next < min(at, done)
+            and expected_inputs(figures[next].shape, scheme, first_users).on(figure.side)
+              == figure.shape
+        } else {
+          at == 0 and figure.shape == :lot(scheme.lots.size - 1)
+        }
+    })
+    and every at in 0..done {
+      every side: Side {
+        if expected_inputs(figures[at].shape, scheme, first_users).on(side) is not none {
+          has_input(figures, at, side)
+        }
+      }
+    }
+}
+
+proof fn whole_tree_is_right(figures: [Figure], scheme: Scheme, first_users: [Int?]) {
+  require is_tree_so_far(figures, figures.size, scheme, first_users)
+  claim has_seed_parents_on_left(figures, scheme)
+  claim has_every_input(figures, scheme)
+  claim follows_the_steps(figures, scheme)
+}
+
+spec fn Inputs.figures(self, at: Size) -> [Figure] {
+  match self {
+    :zero => []
+    :one(shape) => [Figure { shape, leads_to: at, side: :above }]
+    :two(seed, pollen) => [
+      Figure { shape: seed, leads_to: at, side: :left },
+      Figure { shape: pollen, leads_to: at, side: :right },
+    ]
+  }
+}
+
+proof fn inputs_extend_tree(
+  earlier: [Figure],
+  figures: [Figure],
+  at: Size,
+  scheme: Scheme,
+  first_users: [Int?],
+) {
+  require is_tree_so_far(earlier, at, scheme, first_users), at < earlier.size
+  require figures == earlier + expected_inputs(earlier[at].shape, scheme, first_users).figures(at)
+  claim is_tree_so_far(figures, at + 1, scheme, first_users)
+
+  spec inputs = expected_inputs(earlier[at].shape, scheme, first_users)
+  prove every next in 0..at {
+    every side: Side {
+      if has_input(earlier, next, side) { has_input(figures, next, side) }
+    }
+  }
+
+  prove every side: Side {
+    if inputs.on(side) is some(shape) { is_in_scheme(shape, scheme) }
+  }
+
+  prove if inputs is :one(_) {
+    figures[earlier.size].side is :above and has_input(figures, at, :above)
+  }
+
+  prove if inputs is :two(_, _) {
+    figures[earlier.size].side is :left
+      and figures[earlier.size + 1].side is :right
+      and has_input(figures, at, :left)
+      and has_input(figures, at, :right)
+  }
+}
