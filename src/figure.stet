@@ -94,11 +94,29 @@ pub spec fn follows_the_steps(figures: [Figure], scheme: Scheme) -> Bool {
   }
 }
 
+// Whether each lot that has a step is drawn in full just once, and no other lot is even repeated.
+pub spec fn draws_each_lot_once(figures: [Figure], scheme: Scheme) -> Bool {
+  (every id, step in scheme.steps {
+    if step is not none { is_drawn(:lot(id), figures) }
+  })
+    and every at, figure in figures {
+      (if figure.shape is :lot(id) | :repeat(id) { scheme.steps.get(id) is some(some(_)) })
+        and if figure.shape is :lot(_) {
+          every earlier in 0..at { figures[earlier].shape != figure.shape }
+        }
+    }
+}
+
+pub spec fn is_drawn(shape: Shape, figures: [Figure]) -> Bool {
+  any figure in figures { figure.shape == shape }
+}
+
 pub spec fn is_chart_of(figures: [Figure], scheme: Scheme) -> Bool {
   has_seed_parents_on_left(figures, scheme)
     and has_every_input(figures, scheme)
     and have_own_places(figures)
     and follows_the_steps(figures, scheme)
+    and draws_each_lot_once(figures, scheme)
 }
 
 pub fn tree_of(scheme: Scheme) -> List<Figure> {
@@ -126,6 +144,7 @@ pub fn tree_of(scheme: Scheme) -> List<Figure> {
   }
 
   proof whole_tree_is_right(figures, scheme, first_users)
+  proof whole_tree_has_each_lot(figures, scheme, first_users)
   figures
 }
 
@@ -159,8 +178,12 @@ fn shape_of_parent(parent: Int, child: Int, first_users: [Int?]) -> Shape {
 
 // For each lot, the earliest lot whose step names it.
 fn find_first_users(scheme: Scheme) -> List<Int?> {
+  claim are_users(result, scheme, 0)
+
   var first_users = List<Int?>.filled(scheme.lots.size, none)
   for id, step in reverse scheme.steps {
+    invariant are_users(first_users, scheme, id)
+
     shown = step else continue
     for parent in shown.origin().parents() { first_users[parent] = id }
   }

@@ -33,6 +33,11 @@ pub type Scheme { pub readonly lots: List<Lot>, pub readonly steps: List<Step?> 
     }
   }
 
+  // Every other lot that's shown is named by a later step.
+  claim every id in 0..@steps.size - 1 {
+    if @steps[id] is not none { is_named_later(id, @steps) }
+  }
+
   // Each lot is drawn or counted by exactly one step, and no lot inside a run is drawn too.
   claim accounts_for_each_lot_once(@steps)
   claim every step in @steps {
@@ -122,6 +127,12 @@ spec fn has_two_offspring(lots: [Lot], id: Int) -> Bool {
   }
 }
 
+spec fn is_named_later(id: Int, steps: [Step?]) -> Bool {
+  any user in 0..steps.size {
+    user > id and steps[user] is some(step) and step.origin().has_parent(id)
+  }
+}
+
 // Whether the step of lot `owner` accounts for lot `id`, by drawing it or by counting it in a run.
 spec fn accounts_for(steps: [Step?], owner: Int, id: Int) -> Bool {
   some(some(step)) = steps.get(owner) else return false
@@ -153,6 +164,7 @@ pub fn condense(history: Pedigree) -> Scheme {
 
   steps = fold(history)
   proof one_step_accounts_for_each(steps, history.lots)
+  proof shown_lots_are_named(steps, history.lots)
   Scheme { lots: history.lots, steps }
 }
 

@@ -118,3 +118,104 @@ proof fn inputs_extend_tree(
       and has_input(figures, at, :right)
   }
 }
+
+spec fn is_used_by(id: Int, user: Int, scheme: Scheme) -> Bool {
+  scheme.steps.get(user) is some(some(step)) and step.origin().has_parent(id)
+}
+
+// Whether each lot that a step from `from` on names has a user, whose step does name it.
+spec fn are_users(users: [Int?], scheme: Scheme, from: Int) -> Bool {
+  users.size == scheme.steps.size and every id, found in users {
+    if found is some(user) {
+      is_used_by(id, user, scheme)
+    } else {
+      every user in from..users.size { not is_used_by(id, user, scheme) }
+    }
+  }
+}
+
+proof fn users_are_later(id: Int, user: Int, scheme: Scheme) {
+  require is_used_by(id, user, scheme)
+  claim 0 <= id < user
+
+  if scheme.steps[user] is some(:run(run)) {
+    prove every at in 0..run.made.size { 0 <= run.made[at] <= user }
+    prove scheme.lots[run.made[run.made.size - 1]].origin.has_parent(id)
+  }
+}
+
+proof fn whole_tree_has_each_lot(figures: [Figure], scheme: Scheme, first_users: [Int?]) {
+  require is_tree_so_far(figures, figures.size, scheme, first_users), have_own_places(figures)
+  require are_users(first_users, scheme, 0)
+  claim draws_each_lot_once(figures, scheme)
+
+  prove every id, step in scheme.steps {
+    if step is not none { is_drawn(:lot(id), figures) }
+  } by {
+    lot_is_drawn(id, figures, scheme, first_users)
+  }
+
+  prove every at, figure in figures {
+    every earlier in 0..at {
+      if figure.shape is :lot(_) { figures[earlier].shape != figure.shape }
+    }
+  } by {
+    shapes_differ(earlier, at, figures, scheme, first_users)
+  }
+}
+
+proof fn input_is_drawn(
+  shape: Shape,
+  side: Side,
+  figures: [Figure],
+  scheme: Scheme,
+  first_users: [Int?],
+) {
+  require is_tree_so_far(figures, figures.size, scheme, first_users)
+  claim if is_drawn(shape, figures)
+      and expected_inputs(shape, scheme, first_users).on(side) is some(input) {
+    is_drawn(input, figures)
+  }
+}
+
+// A lot is drawn because its first user is.
+proof fn lot_is_drawn(id: Size, figures: [Figure], scheme: Scheme, first_users: [Int?]) {
+  require is_tree_so_far(figures, figures.size, scheme, first_users),
+    are_users(first_users, scheme, 0)
+  require id < scheme.steps.size, scheme.steps[id] is not none
+  claim is_drawn(:lot(id), figures)
+  decreases scheme.steps.size - id
+
+  if id == scheme.steps.size - 1 {
+    prove figures[0].shape == :lot(id)
+  } else if first_users[id] is some(user) {
+    users_are_later(id, user, scheme)
+    lot_is_drawn(user, figures, scheme, first_users)
+    input_is_drawn(:lot(user), :above, figures, scheme, first_users)
+    input_is_drawn(:run(user), :above, figures, scheme, first_users)
+    input_is_drawn(:cross(user), :left, figures, scheme, first_users)
+    input_is_drawn(:cross(user), :right, figures, scheme, first_users)
+  }
+}
+
+// Two figures with the same shape would have to lead to another two, and so on down to the root.
+proof fn shapes_differ(a: Int, b: Int, figures: [Figure], scheme: Scheme, first_users: [Int?]) {
+  require is_tree_so_far(figures, figures.size, scheme, first_users), have_own_places(figures)
+  require are_users(first_users, scheme, 0), 0 <= a < b < figures.size
+  claim figures[a].shape != figures[b].shape or figures[a].shape is :repeat(_) | :unknown_pollen
+  decreases b
+
+  if figures[a].shape != figures[b].shape or figures[a].shape is :repeat(_) | :unknown_pollen {
+    return
+  }
+
+  if figures[b].shape is :lot(id) and first_users[id] is some(user) {
+    users_are_later(id, user, scheme)
+  }
+
+  prove figures[a].leads_to is not none
+  if figures[a].leads_to is some(after_a) and figures[b].leads_to is some(after_b) {
+    prove figures[after_a].shape == figures[after_b].shape and figures[a].side == figures[b].side
+    shapes_differ(min(after_a, after_b), max(after_a, after_b), figures, scheme, first_users)
+  }
+}

@@ -175,3 +175,43 @@ proof fn one_step_accounts_for(id: Int, owner: Int, other: Int, steps: [Step?], 
     one_step_accounts_for(a.made[in_a - 1], owner, other, steps, lots)
   }
 }
+
+// The step that accounts for a shown lot's offspring has to name that lot.
+proof fn shown_lots_are_named(steps: [Step?], lots: [Lot]) {
+  require is_folding(steps, lots)
+  claim every id in 0..steps.size - 1 {
+    if steps[id] is not none { is_named_later(id, steps) }
+  }
+
+  prove every id in 0..steps.size {
+    every child in 0..steps.size {
+      if steps[id] is not none and lots[child].origin.has_parent(id) { is_named_later(id, steps) }
+    }
+  } by {
+    some_step_accounts_for(child, steps, lots)
+    prove every owner in 0..steps.size {
+      if steps[id] is not none
+          and lots[child].origin.has_parent(id)
+          and accounts_for(steps, owner, child) {
+        owner > id and steps[owner] is some(step) and step.origin().has_parent(id)
+      }
+    } by {
+      shown_parent_is_named(id, child, owner, steps, lots)
+    }
+  }
+}
+
+proof fn shown_parent_is_named(id: Int, child: Int, owner: Int, steps: [Step?], lots: [Lot]) {
+  require is_folding(steps, lots),
+    0 <= id < steps.size,
+    0 <= child < steps.size,
+    steps[id] is not none
+  require lots[child].origin.has_parent(id), accounts_for(steps, owner, child)
+  claim owner > id and steps[owner] is some(step) and step.origin().has_parent(id)
+
+  if steps[owner] is some(:run(run)) and run.made.find(child) is some(at) {
+    prove tells_the_truth(lots, owner, :run(run))
+    prove every inner in 0..run.made.size { run.made[inner] <= owner }
+    prove at + 1 == run.made.size or run.made[at + 1] != id
+  }
+}
