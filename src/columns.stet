@@ -16,13 +16,14 @@ data Span { left: Int, right: Int }
 // `level`. Adding `shift` to a span measures it from the figure's center.
 data Outline { spans: List<Span>, level: Int, shift: Int = 0 }
 
-pub spec fn keeps_sides(figures: [Figure], xs: [Int]) -> Bool {
+// Whether each figure at a side is wholly clear of the one that it leads to, on that side.
+pub spec fn keeps_sides(figures: [Figure], labels: [Label], xs: [Int]) -> Bool {
   every at in 0..xs.size {
     if figures[at].leads_to is some(next) {
       0 <= next < at and match figures[at].side {
-        :left => xs[at] < xs[next]
+        :left => xs[at] + labels[at].half_width < xs[next] - labels[next].half_width
         :above => xs[at] == xs[next]
-        :right => xs[at] > xs[next]
+        :right => xs[at] - labels[at].half_width > xs[next] + labels[next].half_width
       }
     }
   }
@@ -30,7 +31,8 @@ pub spec fn keeps_sides(figures: [Figure], xs: [Int]) -> Bool {
 
 // Returns each figure's center, measured from the root's.
 pub fn arrange(figures: [Figure], labels: [Label], levels: [Int]) -> List<Int> {
-  claim result.size == figures.size and keeps_sides(figures, result)
+  require labels.size == figures.size
+  claim result.size == figures.size and keeps_sides(figures, labels, result)
 
   reaches = find_reaches(figures, labels, levels)
   var xs = List<Int>()
@@ -49,13 +51,26 @@ pub fn arrange(figures: [Figure], labels: [Label], levels: [Int]) -> List<Int> {
   xs
 }
 
+// Whether the figure fits within the reach of the one that it leads to.
+spec fn has_room(at: Int, figures: [Figure], labels: [Label], reaches: [Reach]) -> Bool {
+  if figures[at].leads_to is some(next) {
+    0 <= next < reaches.size and reaches[next] > labels[at].half_width + labels[next].half_width
+  }
+}
+
 fn find_reaches(figures: [Figure], labels: [Label], levels: [Int]) -> List<Reach> {
+  require labels.size == figures.size
+  claim result.size == figures.size
+  claim every at in 0..figures.size { has_room(at, figures, labels, result) }
+
   var reaches = List<Reach>.filled(figures.size, shortest_arm)
 
   // The outlines of what leads to each figure. Going backward finishes these before they're needed.
   var left_or_above = List<Outline?>.filled(figures.size, none)
   var right = List<Outline?>.filled(figures.size, none)
   for at, figure in reverse figures {
+    invariant every done in at..figures.size { has_room(done, figures, labels, reaches) }
+
     half_width = labels[at].half_width
     var outline = left_or_above[at].take() else Outline { spans: [], level: levels[at] - 1 }
     outline.extend_to(levels[at])

@@ -15,7 +15,7 @@ pub table Style | font_size: Int | line_height: Int | is_bold: Bool {
 pub data Line { text: Text, style: Style }
 
 // A figure reaches `half_width` to each side of its center.
-pub data Label { lines: List<Line>, half_width: Int, height: Int }
+pub data Label { lines: List<Line>, half_width: Size, height: Int }
 
 pub const padding_down = 7
 const padding_across = 12

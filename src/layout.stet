@@ -14,10 +14,16 @@ pub data Layout {
   rows: List<Row>,
 }
 
+pub spec fn Layout.keeps_sides(self) -> Bool {
+  @xs.size == @figures.size
+    and @labels.size == @figures.size
+    and columns.keeps_sides(@figures, @labels, @xs)
+}
+
 pub fn of(scheme: Scheme) -> Layout {
   // Each cross has its seed parent, further left, and its pollen parent, further right.
   claim figure.is_chart_of(result.figures, scheme)
-  claim result.xs.size == result.figures.size and columns.keeps_sides(result.figures, result.xs)
+  claim result.keeps_sides()
 
   figures = figure.tree_of(scheme)
   labels = figures.map(each => label.of(each.shape, scheme))

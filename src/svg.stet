@@ -91,6 +91,8 @@ fn draw_rows(chart: Layout, width: Int) -> List<Html> {
 }
 
 fn draw_lines(chart: Layout) -> List<Html> {
+  proved require chart.keeps_sides()
+
   var parts = List<Html>()
   for at, each in chart.figures {
     next = each.leads_to else continue
@@ -117,6 +119,10 @@ fn draw_arrow(x: Int, top: Int, tip: Int) -> Html {
 // The line from a parent to the edge of its cross, with the sign of the parent's role. It begins at
 // the parent's center, and the parent is drawn over it.
 fn draw_arm(x: Int, y: Int, cross_x: Int, cross_y: Int, role: Str, sign: Str) -> Html {
+  // ♀ is only ever drawn on the left of a cross, and ♂ on the right.
+  proved require (x < cross_x and role == "seed" and sign == "♀")
+    or (x > cross_x and role == "pollen" and sign == "♂")
+
   inward = (cross_x - x).sign()
   turn = if y == cross_y { "" } else { "V{cross_y - corner}q0 {corner} {inward * corner} {corner}" }
 
