@@ -1,10 +1,10 @@
-import ./notebook
 import ./scheme { Scheme }
+import ./tracing
 
 // `rows` are a notebook's, without its header.
 pub fn scheme_of(rows: Str, name: Str) -> Scheme {
-  book = notebook.parse("lot,season,seed parent,pollen parent,note\n{rows}")
-  scheme.condense(book.history_of(name) else panic("a test names one of its lots"))
+  text = "lot,season,seed parent,pollen parent,note\n{rows}"
+  tracing.scheme_of(text, name) else panic("a test names one of its lots")
 }
 
 // What a made-up breeder does next, mostly with the newest lot so that runs are common.

@@ -3,10 +3,9 @@ import cli
 import io
 import system
 import ./entry { Mistake }
-import ./notebook
 import ./outline
-import ./scheme
 import ./svg
+import ./tracing
 
 // Charts the history of one seed lot in a crossing notebook.
 data Options {
@@ -51,9 +50,8 @@ fn run(options: Options) {
   if is_notebook { fail Failure.out_is_notebook }
 
   text = bytes.utf8() else fail Failure.read_failed("the notebook has to be saved as UTF-8")
-  book = notebook.parse(text) catch e { fail Failure.mistakes(e.all) }
-  history = book.history_of(options.lot) else fail Failure.no_such_lot
-  condensed = scheme.condense(history)
+  found = tracing.scheme_of(text, options.lot) catch e { fail Failure.mistakes(e.all) }
+  condensed = found else fail Failure.no_such_lot
   output = if options.text { outline.render(condensed) } else { svg.render(condensed) }
   io.save_or_print(options.out?.path(), add => add(output)) catch e {
     fail Failure.write_failed("{e}")

@@ -38,8 +38,6 @@ pub spec fn agrees_with(lot: Lot, names: [Text], entry: Entry) -> Bool {
   }
 }
 
-pub fn parse(text: Str) -> Notebook { of(entry.read_all(entry.split(text))) }
-
 pub fn of(entries: [Entry]) -> Notebook {
   claim if succeeds { result.entries == entries }
 

@@ -1,5 +1,5 @@
 import ./helpers
-import ./notebook
+import ./tracing
 
 fn picture_of_x(rows: Str) -> Text { render(helpers.scheme_of(rows, "X")) }
 
@@ -73,12 +73,10 @@ test "a damaged notebook is charted or refused, without a panic" (position: u16,
   var input = copy every_kind_of_row.bytes
   index = Int(position) % input.size
   if new_byte is some(byte) { input[index] = byte } else { input.remove(index) }
-  book = notebook.parse(input.utf8_lossy()) catch e {
+  found = tracing.scheme_of(input.utf8_lossy(), "X") catch e {
     expect not e.all.is_empty()
     return
   }
 
-  if book.history_of("X") is some(history) {
-    expect render(scheme.condense(history)).ends_with("</svg>\n")
-  }
+  if found is some(chart) { expect render(chart).ends_with("</svg>\n") }
 }
