@@ -58,8 +58,11 @@ pub fn breed(moves: [Move]) -> List<Row> {
   rows
 }
 
-// Charts the last row's lot. The rows are written newest first, so that the code has to sort them.
-pub fn scheme_of_rows(rows: [Row]) -> Scheme {
+// Charts the last row's lot.
+pub fn scheme_of_rows(rows: [Row]) -> Scheme { scheme_of(text_of(rows), "L{rows.size - 1}") }
+
+// The rows are written newest first, so that the code has to sort them.
+pub fn text_of(rows: [Row]) -> Text {
   var text = ""
   for id, row in reverse rows {
     year = if row.year is some(number) { "{number}" } else { "" }
@@ -68,7 +71,7 @@ pub fn scheme_of_rows(rows: [Row]) -> Scheme {
     text.add("L{id},{year},{name_or_blank(row.seed)},{pollen},{note}\n")
   }
 
-  scheme_of(text, "L{rows.size - 1}")
+  text
 }
 
 fn name_or_blank(lot: Int?) -> Text {

@@ -7,6 +7,13 @@ import ./outline
 import ./svg
 import ./tracing
 
+// Nothing is written unless the notebook has no mistakes, and isn't the file to be written.
+claim before io.save_or_print(_, _) {
+  would_overwrite returned false and tracing.scheme_of returned some(_)
+}
+
+claim never uses files except [files.read, io.save_or_print]
+
 // Charts the history of one seed lot in a crossing notebook.
 data Options {
   // a CSV file with the columns lot, season, seed parent and pollen parent

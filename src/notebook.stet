@@ -38,6 +38,29 @@ pub spec fn agrees_with(lot: Lot, names: [Text], entry: Entry) -> Bool {
   }
 }
 
+pub spec fn has_parent_in(entries: [Entry], child: Entry, name: Str) -> Bool {
+  any parent in entries {
+    is_same_name(parent.name, name)
+      and season.order_of(parent.season) <= season.order_of(child.season)
+  }
+}
+
+pub spec fn has_parents_in(entries: [Entry], child: Entry) -> Bool {
+  named = child.parents else return true
+  has_parent_in(entries, child, named.seed)
+    and if named.pollen is :lot(name) { has_parent_in(entries, child, name) }
+}
+
+pub spec fn has_one_style_a_year(entries: [Entry]) -> Bool {
+  every first in entries {
+    every second in entries {
+      if first.season is some(a) and second.season is some(b) and a.year == b.year {
+        not (a.style is :named and b.style is :numbered)
+      }
+    }
+  }
+}
+
 pub fn of(entries: [Entry]) -> Notebook {
   claim if succeeds { result.entries == entries }
 
@@ -47,6 +70,13 @@ pub fn of(entries: [Entry]) -> Notebook {
       every other in entries[..id] { not is_same_name(each.name, other.name) }
     }
   }
+
+  // It's also refused if a parent has no row or a later season, or if a year mixes two styles.
+  claim if succeeds {
+    every each in entries { has_parents_in(entries, each) }
+  }
+
+  claim if succeeds { has_one_style_a_year(entries) }
 
   ids = index_by_name(entries)
   var lots = List<Lot>(), mistakes = seasons_in_two_styles(entries)
@@ -248,8 +278,16 @@ fn find_parent(entries: [Entry], ids: Map<Text, Int>, child: Entry, name: Str) -
 }
 
 fn seasons_in_two_styles(entries: [Entry]) -> List<Mistake> {
+  claim if result.is_empty() { has_one_style_a_year(entries) }
+
   var mistakes = List<Mistake>(), first_of_year = Map<Int, Season>()
-  for each in entries {
+  for at, each in entries {
+    invariant every done in entries[..at] {
+      if mistakes.is_empty() and done.season is some(seen) and seen.style is not :whole_year {
+        first_of_year.get(seen.year)?.style == seen.style
+      }
+    }
+
     dated = each.season else continue
     if dated.style is :whole_year { continue }
     first = first_of_year.get_or_insert(dated.year, dated)

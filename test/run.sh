@@ -26,6 +26,9 @@ expect_text out 'C = B × A'
 cp book.csv before.csv
 ln -s book.csv link
 expect_exit 2 "$PROGRAM" book.csv C -o link
+expect_exit 2 "$PROGRAM" link C -o book.csv
+ln book.csv hard_link
+expect_exit 2 "$PROGRAM" book.csv C -o hard_link
 expect_exit 2 "$PROGRAM" - C -o book.csv < book.csv
 expect_text err 'would overwrite the notebook'
 cmp book.csv before.csv
