@@ -44,16 +44,25 @@ fn read_input(path: Path?) -> (List<u8>, io.Stat?) {
   }
 }
 
-fn would_overwrite(source: io.Stat?, out: cli.File?) -> Bool {
-  source is some(input)
-    and out is some(file)
-    and io.stat(file.path()) is some(found)
-    and found.is_same_file(input)
+fn would_overwrite(bytes: [u8], source: io.Stat?, out: cli.File?) -> Bool {
+  file = out else return false
+  found = io.stat(file.path()) else return false
+  if source is some(input) and found.is_same_file(input) { return true }
+
+  // A pipe doesn't say which file it's from, so only the contents can tell.
+  is_piped = source?.kind is not some(:file)
+  is_piped
+    and found.kind is :file
+    and 0 < found.size == bytes.size
+    and io.read(file.path()) == bytes
 }
 
 fn run(options: Options) {
   (bytes, source) = read_input(options.notebook.path()) catch e { fail Failure.read_failed("{e}") }
-  is_notebook = would_overwrite(source, options.out) catch e { fail Failure.write_failed("{e}") }
+  is_notebook = would_overwrite(bytes, source, options.out) catch e {
+    fail Failure.write_failed("{e}")
+  }
+
   if is_notebook { fail Failure.out_is_notebook }
 
   text = bytes.utf8() else fail Failure.read_failed("the notebook has to be saved as UTF-8")

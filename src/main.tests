@@ -1,5 +1,5 @@
 // These tests run the real main on a simulated machine.
-import server/scenarios { CommandResult, check_all_or_nothing, read_file, run_command }
+import server/scenarios { CommandResult, check_all_or_nothing, read_file, run_command, write_file }
 
 const book = """
   lot,season,seed parent,pollen parent,note
@@ -53,6 +53,19 @@ test "the notebook is never overwritten" with scenarios {
     expect run_command("book.csv F1 -o ./book.csv")
       == refused(2, "--out would overwrite the notebook")
     expect read_file("book.csv") == book
+  })
+}
+
+test "a notebook that's piped in isn't overwritten, but another file of its size is"
+    with scenarios {
+  with_tool(() => {
+    expect run_command("- F1 -o book.csv", input: book)
+      == refused(2, "--out would overwrite the notebook")
+    expect read_file("book.csv") == book
+
+    write_file("old", "x".repeat(book.size))
+    expect run_command("- F1 --text -o old", input: book) == CommandResult {}
+    expect read_file("old") == f1_outline
   })
 }
 

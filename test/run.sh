@@ -31,6 +31,8 @@ ln book.csv hard_link
 expect_exit 2 "$PROGRAM" book.csv C -o hard_link
 expect_exit 2 "$PROGRAM" - C -o book.csv < book.csv
 expect_text err 'would overwrite the notebook'
+cat book.csv | expect_exit 2 "$PROGRAM" - C -o book.csv
+expect_text err 'would overwrite the notebook'
 cmp book.csv before.csv
 
 echo old > chart.svg
