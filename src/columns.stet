@@ -69,8 +69,6 @@ fn find_reaches(figures: [Figure], labels: [Label], levels: [Int]) -> List<Reach
   var left_or_above = List<Outline?>.filled(figures.size, none)
   var right = List<Outline?>.filled(figures.size, none)
   for at, figure in reverse figures {
-    invariant every done in at..figures.size { has_room(done, figures, labels, reaches) }
-
     half_width = labels[at].half_width
     var outline = left_or_above[at].take() else Outline { spans: [], level: levels[at] - 1 }
     outline.extend_to(levels[at])

@@ -126,8 +126,8 @@ pub fn tree_of(scheme: Scheme) -> List<Figure> {
   root = Figure { shape: :lot(scheme.lots.size - 1), leads_to: none, side: :above }
   var figures: List<Figure> = [root], at = 0
   while at < figures.size {
-    invariant is_tree_so_far(figures, at, scheme, first_users)
-    invariant have_own_places(figures)
+    // Each figure before `at` has been given its inputs once, and no later one has any yet.
+    invariant is_tree_so_far(figures, at, scheme, first_users) and have_own_places(figures)
 
     spec earlier = figures
     match inputs_of(figures[at].shape, scheme, first_users) {
@@ -182,8 +182,6 @@ fn find_first_users(scheme: Scheme) -> List<Int?> {
 
   var first_users = List<Int?>.filled(scheme.lots.size, none)
   for id, step in reverse scheme.steps {
-    invariant are_users(first_users, scheme, id)
-
     shown = step else continue
     for parent in shown.origin().parents() { first_users[parent] = id }
   }

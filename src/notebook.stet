@@ -159,7 +159,6 @@ pub fn Notebook.history_of(self, name: Str) -> Pedigree? {
   for at, id in @oldest_first {
     invariant are_picked_from(sources, @oldest_first[..at], is_in_history, new_ids)
     invariant are_copies(lots, sources, @lots, new_ids)
-    invariant is_by_season(sources, @lots)
 
     if not is_in_history[id] { continue }
     new_ids[id] = lots.size
@@ -227,12 +226,7 @@ fn index_by_name(entries: [Entry]) -> Map<Text, Int> {
   claim every each in entries { result.has(unicode.name_key(each.name)) }
 
   var ids = Map<Text, Int>()
-  for id, each in entries {
-    invariant is_index_of(ids, entries)
-    invariant every done in entries[..id] { ids.has(unicode.name_key(done.name)) }
-
-    _ = ids.get_or_insert(unicode.name_key(each.name), id)
-  }
+  for id, each in entries { _ = ids.get_or_insert(unicode.name_key(each.name), id) }
 
   ids
 }

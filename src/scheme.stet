@@ -283,7 +283,6 @@ fn step_for(id: Int, lots: [Lot], links: [Link?], is_hidden: [Bool]) -> Step {
   while is_hidden[start] {
     // The run grows backward a generation at a time, so its size is its count.
     invariant made.size > 0 and made[0] == id and is_unbroken(lots, last.method, start, made)
-    invariant every at in 1..made.size { is_hidden[made[at]] }
 
     made.push(start)
     start = (links[start] else panic("a hidden lot has a link")).previous

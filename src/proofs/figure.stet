@@ -106,17 +106,6 @@ proof fn inputs_extend_tree(
   prove every side: Side {
     if inputs.on(side) is some(shape) { is_in_scheme(shape, scheme) }
   }
-
-  prove if inputs is :one(_) {
-    figures[earlier.size].side is :above and has_input(figures, at, :above)
-  }
-
-  prove if inputs is :two(_, _) {
-    figures[earlier.size].side is :left
-      and figures[earlier.size + 1].side is :right
-      and has_input(figures, at, :left)
-      and has_input(figures, at, :right)
-  }
 }
 
 spec fn is_used_by(id: Int, user: Int, scheme: Scheme) -> Bool {
@@ -137,11 +126,6 @@ spec fn are_users(users: [Int?], scheme: Scheme, from: Int) -> Bool {
 proof fn users_are_later(id: Int, user: Int, scheme: Scheme) {
   require is_used_by(id, user, scheme)
   claim 0 <= id < user
-
-  if scheme.steps[user] is some(:run(run)) {
-    prove every at in 0..run.made.size { 0 <= run.made[at] <= user }
-    prove scheme.lots[run.made[run.made.size - 1]].origin.has_parent(id)
-  }
 }
 
 proof fn whole_tree_has_each_lot(figures: [Figure], scheme: Scheme, first_users: [Int?]) {
@@ -213,7 +197,6 @@ proof fn shapes_differ(a: Int, b: Int, figures: [Figure], scheme: Scheme, first_
     users_are_later(id, user, scheme)
   }
 
-  prove figures[a].leads_to is not none
   if figures[a].leads_to is some(after_a) and figures[b].leads_to is some(after_b) {
     prove figures[after_a].shape == figures[after_b].shape and figures[a].side == figures[b].side
     shapes_differ(min(after_a, after_b), max(after_a, after_b), figures, scheme, first_users)

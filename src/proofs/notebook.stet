@@ -125,20 +125,7 @@ proof fn copies_end_with_chosen(
     }
   }
 
-  prove every new in 0..lots.size {
-    if sources[new] != chosen {
-      any child in new + 1..lots.size { lots[child].origin.has_parent(new) }
-    }
-  } by {
-    prove every child in 0..book.lots.size {
-      if is_marked[child] and book.lots[child].origin.has_parent(sources[new]) {
-        new < new_ids[child] < lots.size and lots[new_ids[child]].origin.has_parent(new)
-      }
-    }
-  }
-
   prove sources[lots.size - 1] == chosen
-  prove every new in 0..lots.size - 1 { sources[new] != chosen }
 }
 
 proof fn copies_agree(
@@ -157,13 +144,5 @@ proof fn copies_agree(
     if is_marked[id] {
       0 <= new_ids[id] < lots.size and lots[new_ids[id]].name == book.entries[id].name
     }
-  }
-
-  prove every new, lot in lots {
-    agrees_with(lot, lots.map(parent => parent.name), book.entries[sources[new]])
-  } by {
-    prove is_linked(book.lots[sources[new]], book.entries, sources[new])
-    prove marks_parents_of(sources[new], is_marked, book.lots)
-    cases lot.origin
   }
 }

@@ -92,11 +92,6 @@ proof fn steps_are_a_folding(steps: [Step?], lots: [Lot], is_hidden: [Bool]) {
   require every id, lot in lots { lot.origin.has_parents_before(id) }
   require every id, step in steps { is_step_of(id, step, lots, is_hidden) }
   claim is_folding(steps, lots)
-
-  prove every id, step in steps { is_hidden[id] == (step is none) }
-  prove every step in steps {
-    if step is some(shown) { counts_only_hidden_lots(shown, steps) }
-  }
 }
 
 proof fn one_step_accounts_for_each(steps: [Step?], lots: [Lot]) {
@@ -126,10 +121,7 @@ proof fn some_step_accounts_for(id: Int, steps: [Step?], lots: [Lot]) {
   claim any owner in 0..steps.size { accounts_for(steps, owner, id) }
   decreases steps.size - id
 
-  if steps[id] is not none {
-    prove accounts_for(steps, id, id)
-    return
-  }
+  if steps[id] is not none { return }
 
   prove every child in id + 1..lots.size {
     if lots[child].origin.has_parent(id) {
@@ -152,8 +144,6 @@ proof fn hidden_parent_is_in_run(id: Int, child: Int, owner: Int, steps: [Step?]
 
   if steps[owner] is some(:run(run)) and run.made.find(child) is some(at) {
     prove tells_the_truth(lots, owner, :run(run))
-    prove not Step.run(run).origin().has_parent(id)
-    prove at + 1 < run.made.size and run.made[at + 1] == id
   }
 }
 
@@ -171,7 +161,6 @@ proof fn one_step_accounts_for(id: Int, owner: Int, other: Int, steps: [Step?], 
     prove in_a > 0 and in_b > 0
     prove lots[a.made[in_a - 1]].origin.has_parent(id)
       and lots[b.made[in_b - 1]].origin.has_parent(id)
-    prove a.made[in_a - 1] == b.made[in_b - 1]
     one_step_accounts_for(a.made[in_a - 1], owner, other, steps, lots)
   }
 }
@@ -210,8 +199,6 @@ proof fn shown_parent_is_named(id: Int, child: Int, owner: Int, steps: [Step?], 
   claim owner > id and steps[owner] is some(step) and step.origin().has_parent(id)
 
   if steps[owner] is some(:run(run)) and run.made.find(child) is some(at) {
-    prove tells_the_truth(lots, owner, :run(run))
     prove every inner in 0..run.made.size { run.made[inner] <= owner }
-    prove at + 1 == run.made.size or run.made[at + 1] != id
   }
 }

@@ -4,18 +4,6 @@ part of tracing
 proof fn lots_have_rows(lots: [Lot], entries: [Entry], sheet: Sheet) {
   require entry.are_read_from(entries, sheet), notebook.is_traced_from(lots, entries), lots.size > 0
   claim are_rows_of(lots, sheet)
-
-  if sheet.header is some(header) {
-    prove every lot in lots {
-      every id, each in entries {
-        if notebook.agrees_with(lot, lots.map(parent => parent.name), each) {
-          is_row_of(lot, lots, sheet.rows[id], header)
-        }
-      }
-    } by {
-      cases lot.origin
-    }
-  }
 }
 
 proof fn unknown_pollen_is_kept(chart: Scheme, entries: [Entry], sheet: Sheet) {
