@@ -92,3 +92,19 @@ test "the outline has the model's steps, each under its season" (moves: List<Mov
 
   expect found.sorted() == expected.sorted()
 }
+
+test "each of a year's seasons has one heading, however it's spelled" {
+  rows = "X,Autumn 2020,D,?\nD,2020 fall,C,?\nC,2020 spring,B,?\nB,2020,A,?\nA,2019 winter"
+  expect render(helpers.scheme_of(rows, "X")) == """
+    2019 winter
+      A = founder
+    2020
+      B = A × unknown pollen
+    2020 spring
+      C = B × unknown pollen
+    2020 fall
+      D = C × unknown pollen
+      X = D × unknown pollen
+
+    """
+}
