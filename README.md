@@ -43,23 +43,39 @@ for the commas, and other columns are ignored.
   color. Repeats and undated founders stand beside the step that uses them.
 
 ## What's proved and what's tested
-**Proved,** for any history once it has been read and traced:
+**Proved,** for every notebook that gets a chart. The proofs begin once the file has been split into
+headings and cells, and end at the layout, before it's written as SVG or as an outline.
+- The history has your lot and each of its ancestors once, and no other lot. Each has the parents
+  that its row gives under `seed parent` and `pollen parent`, in those roles.
+- A lot is only selfed if its pollen cell says `self` or names its seed parent again. A lot from
+  unknown pollen is never folded or made into a selfing step.
 - A run stands for an unbroken line of lots, all selfed or all crossed to one parent in one direction,
   and its count is the number of those lots. Every other step has exactly its lot's parents.
+- Each lot belongs to exactly one step. It's either drawn in full once, or is inside one run, and then
+  has no box at all. A run's count includes its last lot, which is the one that's drawn.
 - Folding never hides the chosen lot, a lot that another step names, or a lot with two offspring in
   the history.
-- A lot from unknown pollen is never folded or made into a selfing step. Of the words in the pollen
-  column, only `self` is read as selfing.
-- In the layout, a parent that leads to a cross is either its seed parent, centered to its left, or
-  its pollen parent, centered to its right.
+- In the layout, each lot but a founder has its own cross or run leading to it. Each cross has exactly
+  two parents, with the seed parent's whole box on its left and the pollen parent's on its right.
+- The code that draws a parent's line is only ever given ♀ for the left and ♂ for the right.
+- No chart is printed or saved if two rows have one name, a parent has no row or a later season, a
+  lot is its own ancestor, or a year has both named and numbered seasons.
 
-**Checked on every run:** in a traced history, parents come before their offspring.
+The proofs rely on Stet's libraries, and cover only the runs that don't crash. They use the program's
+own ideas of which names are the same and which seasons are later, and those are only tested.
+
+**Checked on every run,** before anything is written: that `-o` isn't the notebook. It's proved that
+this check can't be skipped, but the check itself is only tested. A notebook that comes through a pipe
+is recognized by its contents, so it isn't protected if the pipe changes them.
 
 **Only tested:**
-- Reading the notebook, linking names to lots, refusing mistakes, and saving without harm to the
-  notebook or to an earlier chart.
-- That every ancestor is drawn or counted once, that backcrosses are recognized, and that runs are
-  folded as far as they can be. These are compared with a slow model on generated notebooks.
-- That each cross has both parents, that lots are in their seasons' rows, and that nothing overlaps.
-  Text widths are estimates for Helvetica or Arial.
-- The SVG itself. A script follows the lines of 300 charts, and checks them against their notebooks.
+- Splitting the file into headings and cells, and reading seasons and notes.
+- That a sound notebook is accepted, that a refusal names the right line, and that a failed save
+  leaves the earlier chart as it was.
+- Which crosses count as backcrosses, that runs are folded as far as they can be, and the outline's
+  words. These are compared with a slow model on generated notebooks.
+- That lots are in their seasons' rows and below their parents, and that nothing overlaps. Text widths
+  are estimates, which are tested against Helvetica's for the Latin letters only.
+- The SVG itself, including its labels, counts, signs and key. A script follows the lines of 300
+  charts, and checks them against their notebooks. Those have sibling crosses, unknown pollen, every
+  kind of season, notes and long names.
