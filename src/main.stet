@@ -13,6 +13,7 @@ claim before io.save_or_print(_, _) {
 }
 
 claim never uses files except [files.read, io.save_or_print]
+claim never uses Console except [cli.read, cli.report, io.save_or_print]
 
 // Charts the history of one seed lot in a crossing notebook.
 data Options {

@@ -47,6 +47,9 @@ spec fn keeps_unknown_pollen(chart: Scheme, sheet: Sheet) -> Bool {
 
 // Returns none if the notebook has no such lot.
 pub fn scheme_of(text: Str, name: Str) -> Scheme? {
+  // The whole notebook passes its checks, and not just the lot's history.
+  claim if succeeds { notebook.of(entry.read_all(entry.split(text))) succeeds }
+
   claim if succeeds and result is some(found) {
     notebook.is_same_name(found.lots[found.lots.size - 1].name, entry.tidy(name))
   }
