@@ -84,3 +84,13 @@ test "each failure has its message and its exit code" with scenarios {
       == refused(3, `couldn't write the chart: "no/chart": no such file or folder`)
   })
 }
+
+test "a notebook isn't overwritten by way of a pipe that renames its columns" with scenarios {
+  with_tool(() => {
+    original = book.replace("seed parent,pollen parent", "mother,father")
+    write_file("book.csv", original)
+    result = run_command("- F1 -o book.csv", input: book)
+    expect read_file("book.csv") == original
+    expect result.exit_code == 2
+  })
+}
