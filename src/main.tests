@@ -1,5 +1,6 @@
 // These tests run the real main on a simulated machine.
 import server/scenarios { CommandResult, check_all_or_nothing, read_file, run_command, write_file }
+import ./helpers { Move }
 
 const book = """
   lot,season,seed parent,pollen parent,note
@@ -92,5 +93,29 @@ test "a notebook isn't overwritten by way of a pipe that renames its columns" wi
     result = run_command("- F1 -o book.csv", input: book)
     expect read_file("book.csv") == original
     expect result.exit_code == 2
+  })
+}
+
+// Whatever file a notebook is kept in, some program can turn it into the CSV that's piped in.
+test "with a pipe, a file that isn't a chart is kept" (first: u8, rest: List<u8>) with scenarios {
+  with_tool(() => {
+    contents = [first] + rest
+    write_file("source", contents)
+    result = run_command("- F1 -o source", input: book)
+    expect scenarios.read_file_bytes("source") == contents
+    expect result.exit_code == 2
+  })
+}
+
+test "with a pipe, any earlier chart or empty file is replaced" (moves: List<Move>, is_text: Bool)
+    with scenarios {
+  with_tool(() => {
+    rows = helpers.breed(moves)
+    earlier = helpers.scheme_of_rows(rows)
+    for contents in ["", if is_text { outline.render(earlier) } else { svg.render(earlier) }] {
+      write_file("chart", contents)
+      expect run_command("- F1 --text -o chart", input: book) == CommandResult {}
+      expect read_file("chart") == f1_outline
+    }
   })
 }
