@@ -26,6 +26,7 @@
 - A mistake anywhere in the notebook stops the chart, even if it's outside the chosen lot's history.
 - Lots' names are matched whatever their case and spacing, and the words for kinds of pollen, such as
   `self` and `OP`, can't be names.
-- If the notebook comes through a pipe, `-o` refuses any file with the same contents, even a copy.
+- If the notebook comes through a pipe, `-o` replaces only an earlier chart or an empty file, since
+  any other file could be the notebook.
 - One year can't have both named and numbered seasons.
 - A season in which only folded lots were made has no row.

@@ -65,8 +65,9 @@ The proofs rely on Stet's libraries, and cover only the runs that don't crash. T
 own ideas of which names are the same and which seasons are later, and those are only tested.
 
 **Checked on every run,** before anything is written: that `-o` isn't the notebook. It's proved that
-this check can't be skipped, but the check itself is only tested. A notebook that comes through a pipe
-is recognized by its contents, so it isn't protected if the pipe changes them.
+this check can't be skipped or made on another file, but the check itself is only tested. A pipe doesn't
+say which file it's from, so with one `-o` replaces only an earlier chart or an empty file. The shell's
+own `>` and `>>` aren't checked.
 
 **Only tested:**
 - Splitting the file into headings and cells, and reading seasons and notes.

@@ -7,9 +7,10 @@ import ./outline
 import ./svg
 import ./tracing
 
-// Nothing is written unless the notebook has no mistakes, and isn't the file to be written.
-claim before io.save_or_print(_, _) {
-  would_overwrite returned false and tracing.scheme_of returned some(_)
+// Nothing is written unless the notebook has no mistakes, and the very file to be written has been
+// checked.
+claim before io.save_or_print(path, _) {
+  check_output(out: path) returned _ and tracing.scheme_of returned some(_)
 }
 
 claim never uses files except [files.read, io.save_or_print]
@@ -30,6 +31,7 @@ type Failure =
   | mistakes(List<Mistake>)
   | no_such_lot
   | out_is_notebook
+  | out_may_be_notebook
   | read_failed(Text)
   | write_failed(Text)
 
@@ -45,34 +47,33 @@ fn read_input(path: Path?) -> (List<u8>, io.Stat?) {
   }
 }
 
-fn would_overwrite(bytes: [u8], source: io.Stat?, out: cli.File?) -> Bool {
-  file = out else return false
-  found = io.stat(file.path()) else return false
-  if source is some(input) and found.is_same_file(input) { return true }
+// Fails if saving to `out` could destroy the notebook, which was read from `source`.
+fn check_output(out: Path?, source: io.Stat?) {
+  path = out else return
+  found = io.stat(path) else return
+  if source is some(input) and found.is_same_file(input) { fail Failure.out_is_notebook }
 
-  // A pipe doesn't say which file it's from, so only the contents can tell.
+  // A pipe doesn't say which file it's from, and may have changed the contents on the way.
   is_piped = source?.kind is not some(:file)
-  is_piped
-    and found.kind is :file
-    and 0 < found.size == bytes.size
-    and io.read(file.path()) == bytes
+  if is_piped and found.kind is :file and found.size > 0 and not is_chart(io.read(path)) {
+    fail Failure.out_may_be_notebook
+  }
+}
+
+fn is_chart(bytes: [u8]) -> Bool {
+  bytes.utf8() is some(text) and (svg.is_picture(text) or outline.is_outline(text))
 }
 
 fn run(options: Options) {
   (bytes, source) = read_input(options.notebook.path()) catch e { fail Failure.read_failed("{e}") }
-  is_notebook = would_overwrite(bytes, source, options.out) catch e {
-    fail Failure.write_failed("{e}")
-  }
-
-  if is_notebook { fail Failure.out_is_notebook }
-
   text = bytes.utf8() else fail Failure.read_failed("the notebook has to be saved as UTF-8")
   found = tracing.scheme_of(text, options.lot) catch e { fail Failure.mistakes(e.all) }
   condensed = found else fail Failure.no_such_lot
   output = if options.text { outline.render(condensed) } else { svg.render(condensed) }
-  io.save_or_print(options.out?.path(), add => add(output)) catch e {
-    fail Failure.write_failed("{e}")
-  }
+
+  out = options.out?.path()
+  check_output(out, source) catch io.Error(e) { fail Failure.write_failed("{e}") }
+  io.save_or_print(out, add => add(output)) catch e { fail Failure.write_failed("{e}") }
 }
 
 // Prints the message on standard error, with any control characters escaped, and returns the code.
@@ -90,6 +91,8 @@ fn main() -> u8 {
       }
       :no_such_lot => report(1, "the notebook has no lot named \"{options.lot}\"")
       :out_is_notebook => report(2, "--out would overwrite the notebook")
+      :out_may_be_notebook =>
+        report(2, "--out isn't a chart, so it may be the notebook that's piped in")
       :read_failed(message) => report(2, message)
       :write_failed(message) => report(3, "couldn't write the chart: {message}")
     }

@@ -30,6 +30,10 @@ fn refused(exit_code: u8, message: Str) -> CommandResult {
   CommandResult { exit_code, stderr: "scheme: {message}\n" }
 }
 
+fn may_be_notebook() -> CommandResult {
+  refused(2, "--out isn't a chart, so it may be the notebook that's piped in")
+}
+
 test "an outline is printed, from a file or from standard input" with scenarios {
   with_tool(() => {
     expect run_command("book.csv F1 --text") == CommandResult { stdout: f1_outline }
@@ -57,16 +61,10 @@ test "the notebook is never overwritten" with scenarios {
   })
 }
 
-test "a notebook that's piped in isn't overwritten, but another file of its size is"
-    with scenarios {
+test "a notebook that's piped in isn't overwritten" with scenarios {
   with_tool(() => {
-    expect run_command("- F1 -o book.csv", input: book)
-      == refused(2, "--out would overwrite the notebook")
+    expect run_command("- F1 -o book.csv", input: book) == may_be_notebook()
     expect read_file("book.csv") == book
-
-    write_file("old", "x".repeat(book.size))
-    expect run_command("- F1 --text -o old", input: book) == CommandResult {}
-    expect read_file("old") == f1_outline
   })
 }
 
@@ -92,7 +90,7 @@ test "a notebook isn't overwritten by way of a pipe that renames its columns" wi
     write_file("book.csv", original)
     result = run_command("- F1 -o book.csv", input: book)
     expect read_file("book.csv") == original
-    expect result.exit_code == 2
+    expect result == may_be_notebook()
   })
 }
 
@@ -103,15 +101,14 @@ test "with a pipe, a file that isn't a chart is kept" (first: u8, rest: List<u8>
     write_file("source", contents)
     result = run_command("- F1 -o source", input: book)
     expect scenarios.read_file_bytes("source") == contents
-    expect result.exit_code == 2
+    expect result == may_be_notebook()
   })
 }
 
 test "with a pipe, any earlier chart or empty file is replaced" (moves: List<Move>, is_text: Bool)
     with scenarios {
   with_tool(() => {
-    rows = helpers.breed(moves)
-    earlier = helpers.scheme_of_rows(rows)
+    earlier = helpers.scheme_of_rows(helpers.breed(moves))
     for contents in ["", if is_text { outline.render(earlier) } else { svg.render(earlier) }] {
       write_file("chart", contents)
       expect run_command("- F1 --text -o chart", input: book) == CommandResult {}

@@ -21,6 +21,15 @@ pub fn render(scheme: Scheme) -> Text {
   lines.map(line => printf.replace_control_chars(line) + "\n").join("")
 }
 
+// Whether the text begins as every outline does, with a heading and a founder.
+pub fn is_outline(text: Str) -> Bool {
+  (heading, some(rest)) = text.cut('\n') else return false
+  (first_step, _) = rest.cut('\n')
+  (heading == "Undated" or season.parse(heading) is not none)
+    and first_step.starts_with("  ")
+    and first_step.contains(" = founder")
+}
+
 fn describe(lots: [Lot], step: Step) -> Text {
   match step {
     :founder => "founder"

@@ -61,6 +61,11 @@ pub fn render(scheme: Scheme) -> Text {
   picture.xml()
 }
 
+// Whether the text begins as every chart does.
+pub fn is_picture(text: Str) -> Bool {
+  text.starts_with("<svg ") and text.cut('\n').1?.starts_with("<title>Breeding scheme of ") == true
+}
+
 fn summary_of(scheme: Scheme) -> Text {
   lots = scheme.lots.size.with_noun("lot", "lots")
   folded = scheme.steps.count(step => step is none)

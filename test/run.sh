@@ -32,7 +32,9 @@ expect_exit 2 "$PROGRAM" book.csv C -o hard_link
 expect_exit 2 "$PROGRAM" - C -o book.csv < book.csv
 expect_text err 'would overwrite the notebook'
 cat book.csv | expect_exit 2 "$PROGRAM" - C -o book.csv
-expect_text err 'would overwrite the notebook'
+expect_text err 'may be the notebook'
+tr , ';' < book.csv | expect_exit 2 "$PROGRAM" /dev/stdin C -o book.csv
+expect_text err 'may be the notebook'
 cmp book.csv before.csv
 
 echo old > chart.svg
