@@ -47,6 +47,16 @@ test "a spreadsheet's export is read, whatever its separator and the order of it
   expect entries[0].parents == Parents { seed: "S", pollen: :lot("P") }
 }
 
+test "semicolons are found past a blank line, and whatever the other columns are called" {
+  text = each(
+    "\u{feff}\r\nlot;season;seed parent;pollen parent\r\nC;2020;S;P",
+    "\"Bed\nnumber\";lot;season;seed parent;pollen parent\n7;C;2020;S;P",
+    "lot;season;seed parent;pollen parent;size, shape, color, taste, yield, vigor\nC;2020;S;P",
+  )
+  expect mistakes_in(text) == []
+  expect entries_in(text).map(entry => entry.name) == ["C"]
+}
+
 test "a header needs each column once" {
   expect mistakes_in("lot,season,seed parent\nA") == [`1: the header has no "pollen parent" column`]
   expect mistakes_in("lot," + header) == [`1: the header has more than one "lot" column`]
