@@ -57,6 +57,40 @@ test "semicolons are found past a blank line, and whatever the other columns are
   expect entries_in(text).map(entry => entry.name) == ["C"]
 }
 
+table Piece | text: Str {
+  word      | "bed"
+  comma     | ","
+  semicolon | ";"
+  tab       | "\t"
+  bar       | "|"
+  quote     | "\""
+  line_feed | "\n"
+}
+
+type Position = Int where 0 <= it <= 4
+
+test "whatever a spreadsheet has in another column, its export gives the same entry" (
+  heading: List<Piece>,
+  cell: List<Piece>,
+  position: Position,
+  has_mark: Bool,
+  has_blank_row: Bool,
+) {
+  var headings: List<Text> = ["lot", "season", "seed parent", "pollen parent"]
+  var cells: List<Text> = ["C", "2020", "S", "P"]
+  headings.insert(position, heading.map(piece => piece.text).join(""))
+  cells.insert(position, cell.map(piece => piece.text).join(""))
+
+  var writer = csv.Writer.for_programs(each(',', ';', '\t'))
+  if has_blank_row { writer.write_row(List.filled(headings.size, "")) }
+  writer.write_row(headings)
+  writer.write_row(cells)
+  text = "{if has_mark { "\u{feff}" } else { "" }}{writer.take_text()}"
+  expect mistakes_in(text) == []
+  expect entries_in(text).map(entry => (entry.name, entry.parents))
+    == [("C", Parents { seed: "S", pollen: :lot("P") })]
+}
+
 test "a header needs each column once" {
   expect mistakes_in("lot,season,seed parent\nA") == [`1: the header has no "pollen parent" column`]
   expect mistakes_in("lot," + header) == [`1: the header has more than one "lot" column`]
