@@ -74,29 +74,44 @@ pub spec fn are_read_from(entries: [Entry], sheet: Sheet) -> Bool {
 // Trims the text, and leaves one space between its words.
 pub fn tidy(text: Str) -> Text { unicode.words(text).join(" ") }
 
+const separators: List<csv.Separator> = [',', ';', '\t', '|']
+const required_headings: List<Text> = ["lot", "season", "seed parent", "pollen parent"]
+
 pub fn split(text: Str) -> Sheet {
-  (first_line, _) = text.trim_start().cut('\n')
-  var reader = csv.reader(text, csv.guess_separator(first_line))
+  separator = separators.max_by(each => fit_of(each, text)) else panic("there are separators")
+  var reader = csv.reader(text, separator)
   var sheet = Sheet { header: none, rows: [], damage: none }
-  loop {
-    has_row = reader.next() catch e {
-      sheet.damage = Mistake { line: e.line, message: "{e.kind.message()}" }
-      break
-    }
-
-    if not has_row { break }
-
-    cells = reader.row.map(cell => tidy(cell))
-    if cells.all(cell => cell.is_empty()) { continue }
-    if sheet.header is none {
-      headings = cells.map(cell => cell.lower_ascii().replace("_", " ").replace("-", " "))
-      sheet.header = Row { line: reader.line, cells: headings }
-    } else {
-      sheet.rows.push(Row { line: reader.line, cells })
-    }
+  {
+    sheet.header = read_header(edit reader)
+    while next_row(edit reader) is some(row) { sheet.rows.push(row) }
+  } catch e {
+    sheet.damage = Mistake { line: e.line, message: "{e.kind.message()}" }
   }
 
   sheet
+}
+
+// The best separator finds the most of the headings that we need, or else the most cells.
+fn fit_of(separator: csv.Separator, text: Str) -> (Int, Int) {
+  var reader = csv.reader(text, separator)
+  found = read_header(edit reader) catch _ { none }
+  header = found else return (0, 0)
+  (required_headings.count(heading => header.cells.has(heading)), header.cells.size)
+}
+
+fn read_header(edit reader: csv.Reader) -> Row? {
+  Row { line, cells } = try next_row(edit reader)
+  Row { line, cells: cells.map(cell => cell.lower_ascii().replace("_", " ").replace("-", " ")) }
+}
+
+// Skips any rows that are blank.
+fn next_row(edit reader: csv.Reader) -> Row? {
+  while reader.next() {
+    cells = reader.row.map(cell => tidy(cell))
+    if cells.any(cell => not cell.is_empty()) { return Row { line: reader.line, cells } }
+  }
+
+  none
 }
 
 // Fails with the mistakes of all the rows, so that they can be mended in one go.

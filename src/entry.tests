@@ -93,6 +93,7 @@ test "whatever a spreadsheet has in another column, its export gives the same en
 
 test "a header needs each column once" {
   expect mistakes_in("lot,season,seed parent\nA") == [`1: the header has no "pollen parent" column`]
+  expect mistakes_in(`"name";"year"`) == [`1: the header has no "lot" column`]
   expect mistakes_in("lot," + header) == [`1: the header has more than one "lot" column`]
 }
 
