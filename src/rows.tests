@@ -33,3 +33,20 @@ test "each lot is inside its season's row, and below its parents" (moves: List<M
     }
   }
 }
+
+// The height of the box in which each lot is drawn in full, by its name.
+fn heights_of(chart: Scheme) -> Map<Text, Int> {
+  figures = figure.tree_of(chart)
+  var heights = Map<Text, Int>()
+  for at, y in rows_of(chart, figures).ys {
+    if figures[at].shape is :lot(id) { heights[chart.lots[id].name] = y }
+  }
+
+  heights
+}
+
+test "an undated founder that's used twice in a season is above both of its offspring" {
+  rows = "A\nB\nP,2020,B,?\n{each("Q,2020,P,A\nR,2020,A,?", "R,2020,A,?\nQ,2020,P,A")}\nX,2021,Q,R"
+  heights = heights_of(helpers.scheme_of(rows, "X"))
+  expect heights["A"] < heights["Q"] and heights["A"] < heights["R"]
+}
