@@ -50,3 +50,28 @@ test "an undated founder that's used twice in a season is above both of its offs
   heights = heights_of(helpers.scheme_of(rows, "X"))
   expect heights["A"] < heights["Q"] and heights["A"] < heights["R"]
 }
+
+test "however a season's lots are related, each is below its parents" (pairs: List<(u8, u8)>) {
+  var rows = List.filled(4, helpers.Row { year: none, seed: none, pollen: none })
+  for (seed, pollen) in pairs {
+    rows.push(helpers.Row {
+      year: 2020,
+      seed: Int(seed) % rows.size,
+      pollen: Int(pollen) % rows.size,
+    })
+  }
+
+  // The next season's crosses bring every lot into the history.
+  for id in 0..rows.size {
+    rows.push(helpers.Row { year: 2021, seed: rows.size - 1, pollen: id })
+  }
+
+  chart = helpers.scheme_of_rows(rows)
+  heights = heights_of(chart)
+  for id, step in chart.steps {
+    shown = step else continue
+    for parent in shown.origin().parents() {
+      expect heights[chart.lots[parent].name] < heights[chart.lots[id].name]
+    }
+  }
+}
