@@ -176,14 +176,25 @@ fn shape_of_parent(parent: Int, child: Int, first_users: [Int?]) -> Shape {
   if first_users[parent] == child { :lot(parent) } else { :repeat(parent) }
 }
 
-// For each lot, the earliest lot whose step names it.
+// For each lot, the highest lot in the chart whose step names it. An undated founder is drawn
+// beside that step, which puts it above all of its offspring.
 fn find_first_users(scheme: Scheme) -> List<Int?> {
   claim are_users(result, scheme, 0)
 
+  ranks = scheme.ranks()
   var first_users = List<Int?>.filled(scheme.lots.size, none)
   for id, step in reverse scheme.steps {
+    invariant are_users(first_users, scheme, id + 1)
+
     shown = step else continue
-    for parent in shown.origin().parents() { first_users[parent] = id }
+    parents = shown.origin().parents()
+    for at, parent in parents {
+      invariant are_users(first_users, scheme, id + 1)
+      invariant every done in parents[..at] { first_users.get(done) is some(some(_)) }
+
+      if first_users[parent] is some(user) and ranks[user] < ranks[id] { continue }
+      first_users[parent] = id
+    }
   }
 
   first_users

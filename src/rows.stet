@@ -1,8 +1,7 @@
 // Arranges the figures from top to bottom, in a row for each season.
 import ./figure { Figure }
 import ./label { Label }
-import ./scheme { Scheme }
-import ./season
+import ./scheme { Rank, Scheme }
 
 pub data Row { heading: Text, top: Int, bottom: Int }
 
@@ -16,21 +15,15 @@ const level_gap = 20
 // A lot's parents come first, then the count of its run, and then the lot.
 type Stage = parents | run | lot
 
-// A season, a generation within that season, and a stage.
-type Depth = ((Int, Int), Int, Int)
-
 pub fn arrange(scheme: Scheme, figures: [Figure], labels: [Label]) -> Rows {
-  generations = generations_within_seasons(scheme)
+  ranks = scheme.ranks()
   places = figures.map(figure => place_of(figure, figures, scheme))
-  depths: List<Depth> = places.map(((id, stage)) => {
-    (season.order_of(scheme.lots[id].season), generations[id], Int(stage))
-  })
-
+  depths: List<(Rank, Int)> = places.map(((id, stage)) => (ranks[id], Int(stage)))
   top_down = List.filled_by(figures.size, at => at).sorted_by(at => depths[at])
 
   var rows = List<Row>(), levels = List.filled(figures.size, 0), ys = List.filled(figures.size, 0)
   var y = 0, level = 0
-  for in_season in top_down.chunks_by(at => depths[at].0) {
+  for in_season in top_down.chunks_by(at => depths[at].0.season) {
     top = y
     y += row_padding
     for in_level in in_season.chunks_by(at => depths[at]) {
@@ -65,19 +58,4 @@ fn place_of(figure: Figure, figures: [Figure], scheme: Scheme) -> (Int, Stage) {
       (id, :parents)
     }
   }
-}
-
-// For each lot, the number of steps in its own season that it has to be drawn below.
-fn generations_within_seasons(scheme: Scheme) -> List<Int> {
-  var generations = List.filled(scheme.lots.size, 0)
-  for id, step in scheme.steps {
-    shown = step else continue
-    for parent in shown.origin().parents() {
-      if season.order_of(scheme.lots[parent].season) == season.order_of(scheme.lots[id].season) {
-        generations[id] = max(generations[id], generations[parent] + 1)
-      }
-    }
-  }
-
-  generations
 }

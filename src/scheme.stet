@@ -1,5 +1,6 @@
 // Condenses a history, by folding each run of like generations into one counted step.
 import ./pedigree { Lot, Origin, Pedigree }
+import ./season
 
 part proofs/scheme
 
@@ -54,6 +55,12 @@ pub type Scheme { pub readonly lots: List<Lot>, pub readonly steps: List<Step?> 
     if lot.origin is :open(seed) { @steps[id] == Step.open(seed) }
   }
 
+// How far down the chart a step is. `generation` counts the steps of its own season that it has to
+// be below.
+pub data Rank { season: (Int, Int), generation: Int }
+
+pub Rank is Ordered
+
 // One generation of a run, and the lot that it carried on from.
 data Link { method: Method, previous: Int }
 
@@ -69,6 +76,20 @@ pub fn Scheme.run_of(self, id: Int) -> Run {
 // The names of the lots that a run made, oldest first.
 pub fn Scheme.names_in(self, run: Run) -> List<Text> {
   run.made.reversed().map(id => @lots[id].name)
+}
+
+pub fn Scheme.ranks(self) -> List<Rank> {
+  var ranks = @lots.map(lot => Rank { season: season.order_of(lot.season), generation: 0 })
+  for id, step in @steps {
+    shown = step else continue
+    for parent in shown.origin().parents() {
+      if ranks[parent].season == ranks[id].season {
+        ranks[id].generation = max(ranks[id].generation, ranks[parent].generation + 1)
+      }
+    }
+  }
+
+  ranks
 }
 
 // The parents that a step is drawn with. A run's are those of its first generation.
