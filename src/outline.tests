@@ -108,3 +108,10 @@ test "each of a year's seasons has one heading, however it's spelled" {
 
     """
 }
+
+// A viewer shows two names in Hebrew, and all that's between them, from right to left. U+200E is
+// the invisible mark that ends such a stretch.
+test "the seed parent is shown on the left even if the names are in Hebrew" {
+  text = render(helpers.scheme_of("אדום\nצהוב\nX,2020,אדום,צהוב", "X"))
+  expect text.ends_with("  X = \u{200e}אדום\u{200e} × \u{200e}צהוב\u{200e}\n")
+}
