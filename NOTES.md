@@ -28,5 +28,7 @@
   `self` and `OP`, can't be names.
 - If the notebook comes through a pipe, `-o` replaces only an earlier chart or an empty file, since
   any other file could be the notebook.
+- In the outline and in a run's tooltip, a name in a script such as Hebrew or Arabic has an invisible
+  left-to-right mark at each end, so that the seed parent is still shown on the left.
 - One year can't have both named and numbered seasons.
 - A season in which only folded lots were made has no row.

@@ -77,6 +77,7 @@ own `>` and `>>` aren't checked.
   words. These are compared with a slow model on generated notebooks.
 - That lots are in their seasons' rows and below their parents, and that nothing overlaps. Text widths
   are estimates, which are tested against Helvetica's for the Latin letters only.
+- That names written from right to left keep their places in the outline.
 - The SVG itself, including its labels, counts, signs and key. A script follows the lines of 300
   charts, and checks them against their notebooks. Those have sibling crosses, unknown pollen, every
   kind of season, notes and long names.

@@ -1,10 +1,11 @@
 // A scheme as plain text, with a line for each step under its season.
 import printf
-import ./pedigree { Lot }
+import ./direction
 import ./scheme { Run, Scheme, Step }
 import ./season
 
 pub fn render(scheme: Scheme) -> Text {
+  names = scheme.lots.map(lot => printable(lot.name))
   var lines = List<Text>()
   var current: (Int, Int)? = none
   for id, lot in scheme.lots {
@@ -14,12 +15,14 @@ pub fn render(scheme: Scheme) -> Text {
       lines.push(lot.season?.label else "Undated")
     }
 
-    note = if lot.note.is_empty() { "" } else { "  ({lot.note})" }
-    lines.push("  {lot.name} = {describe(scheme.lots, step)}{note}")
+    note = if lot.note.is_empty() { "" } else { "  ({printable(lot.note)})" }
+    lines.push("  {names[id]} = {describe(names, step)}{note}")
   }
 
-  lines.map(line => printf.replace_control_chars(line) + "\n").join("")
+  lines.map(line => line + "\n").join("")
 }
+
+fn printable(text: Str) -> Text { direction.fenced(printf.replace_control_chars(text)) }
 
 // Whether the text begins as every outline does, with a heading and a founder.
 pub fn is_outline(text: Str) -> Bool {
@@ -30,27 +33,27 @@ pub fn is_outline(text: Str) -> Bool {
     and first_step.contains(" = founder")
 }
 
-fn describe(lots: [Lot], step: Step) -> Text {
+fn describe(names: [Text], step: Step) -> Text {
   match step {
     :founder => "founder"
-    :open(seed) => "{lots[seed].name} × unknown pollen"
-    :cross(seed, pollen) if seed == pollen => "{lots[seed].name} × its sibling"
-    :cross(seed, pollen) => "{lots[seed].name} × {lots[pollen].name}"
-    :run(run) => describe_run(lots, run)
+    :open(seed) => "{names[seed]} × unknown pollen"
+    :cross(seed, pollen) if seed == pollen => "{names[seed]} × its sibling"
+    :cross(seed, pollen) => "{names[seed]} × {names[pollen]}"
+    :run(run) => describe_run(names, run)
   }
 }
 
-fn describe_run(lots: [Lot], run: Run) -> Text {
-  start = lots[run.start].name
+fn describe_run(names: [Text], run: Run) -> Text {
+  start = names[run.start]
   action = match run.method {
     :selfing => "{start} selfed"
     :backcross(recurrent, :seed) =>
-      "{lots[recurrent].name} × {start}, backcrossed to {lots[recurrent].name}"
+      "{names[recurrent]} × {start}, backcrossed to {names[recurrent]}"
     :backcross(recurrent, :pollen) =>
-      "{start} × {lots[recurrent].name}, backcrossed to {lots[recurrent].name}"
+      "{start} × {names[recurrent]}, backcrossed to {names[recurrent]}"
   }
 
-  hidden = run.made[1..].reversed().map(id => lots[id].name).join(", ")
+  hidden = run.made[1..].reversed().map(id => names[id]).join(", ")
   through = if hidden.is_empty() { "" } else { ", through {hidden}" }
   "{action} for {run.generations().with_noun("generation", "generations")}{through}"
 }

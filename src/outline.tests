@@ -115,3 +115,9 @@ test "the seed parent is shown on the left even if the names are in Hebrew" {
   text = render(helpers.scheme_of("אדום\nצהוב\nX,2020,אדום,צהוב", "X"))
   expect text.ends_with("  X = \u{200e}אדום\u{200e} × \u{200e}צהוב\u{200e}\n")
 }
+
+test "a name or a note can't send codes to the terminal, or turn the line around" {
+  text = render(helpers.scheme_of("A\u{1b},,,,\u{202e}b\nX,2020,A\u{1b},?", "X"))
+  expect text
+    == "Undated\n  A\u{fffd} = founder  (\u{fffd}b)\n2020\n  X = A\u{fffd} × unknown pollen\n"
+}

@@ -1,5 +1,6 @@
 // Draws a scheme as an SVG picture.
 import markup
+import ./direction
 import ./figure { Shape }
 import ./label { Label, Line }
 import ./layout { Layout }
@@ -190,7 +191,8 @@ fn draw_cross(x: Int, y: Int) -> Html {
 
 // A browser shows the title when the pointer is over the step.
 fn draw_run(content: Label, x: Int, y: Int, names: [Text]) -> Html {
-  "<title>{names.join(" → ")}</title>{draw_box(content, x, y, radius: 15)}"
+  tooltip = names.map(name => direction.fenced(name)).join(" → ")
+  "<title>{tooltip}</title>{draw_box(content, x, y, radius: 15)}"
 }
 
 fn draw_box(content: Label, x: Int, y: Int, radius: Int) -> Html {
