@@ -19,3 +19,19 @@ grep -q '>Backcrossed, 99,999 generations<' chart.svg
 
 line_with_pollen '"P" n'
 test "$(grep -c 'class="cross"' chart.svg)" = 100000
+
+# Writes 100,000 crosses, each to a new founder from the year that the first awk expression gives.
+# The founder bears the seed if the second is true.
+crosses_to_founders() {
+  awk "BEGIN {
+    print \"lot,season,seed parent,pollen parent\nL0\"
+    for (n = 1; n <= 100000; n++) {
+      parents = ($2) ? \"P\" n \",L\" (n - 1) : \"L\" (n - 1) \",P\" n
+      printf \"P%d,%s\nL%d,%d,%s\n\", n, $1, n, 9000 + n / 200, parents
+    }
+  }" > book.csv
+  timeout 30 "$PROGRAM" book.csv L100000 -o chart.svg
+  test "$(grep -c 'class="cross"' chart.svg)" = 100000
+}
+
+crosses_to_founders 2000 0
