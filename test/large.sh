@@ -27,11 +27,25 @@ crosses_to_founders() {
     print \"lot,season,seed parent,pollen parent\nL0\"
     for (n = 1; n <= 100000; n++) {
       parents = ($2) ? \"P\" n \",L\" (n - 1) : \"L\" (n - 1) \",P\" n
-      printf \"P%d,%s\nL%d,%d,%s\n\", n, $1, n, 9000 + n / 200, parents
+      printf \"P%d,%s\nL%d,%d,%s\n\", n, ($1), n, 9000 + n / 200, parents
     }
   }" > book.csv
   timeout 30 "$PROGRAM" book.csv L100000 -o chart.svg
   test "$(grep -c 'class="cross"' chart.svg)" = 100000
 }
 
-crosses_to_founders 2000 0
+# The founders are of one age, ever older or ever newer, and on the right, the left or both sides.
+for year in 2000 'sprintf("%04d-%d", 8999 - n / 12, 12 - n % 12)' '1000 + int(n / 13)'; do
+  for bears_seed in 0 1 'n % 2'; do
+    crosses_to_founders "$year" "$bears_seed"
+  done
+done
+
+# A bushy tree, whose 50,000 founders each have a line that passes all 50,000 crosses of another.
+awk 'BEGIN {
+  print "lot,season,seed parent,pollen parent\nL0\nX,2003,L50000,T1"
+  for (n = 1; n <= 50000; n++) printf "P%d\nL%d,2001,L%d,P%d\nT%d,2000\n", n, n, n - 1, n, 49999 + n
+  for (n = 1; n < 50000; n++) printf "T%d,2002,T%d,T%d\n", n, 2 * n, 2 * n + 1
+}' > book.csv
+timeout 30 "$PROGRAM" book.csv X -o chart.svg
+test "$(grep -c 'class="cross"' chart.svg)" = 100000
