@@ -1,5 +1,6 @@
 // Arranges the figures from left to right. Each cross is midway between its parents, which are as
 // close as their own histories allow, as in Reingold and Tilford's layout for trees.
+import ./contour { Contour }
 import ./figure { Figure }
 import ./label { Label }
 
@@ -10,11 +11,8 @@ const shortest_arm = 26  // This leaves room for the ♀ or ♂ beside a cross.
 // The distance from a cross to each of its parents.
 type Reach = Int where it > 0
 
-data Span { left: Int, right: Int }
-
-// The room that a figure and all that leads to it take up on each level, from the top down to
-// `level`. Adding `shift` to a span measures it from the figure's center.
-data Outline { spans: List<Span>, level: Int, shift: Int = 0 }
+// The room that a figure and all that leads to it take up, from their top down to `level`.
+data Outline { left: Contour = Contour.new(), right: Contour = Contour.new(), level: Int }
 
 // Whether each figure at a side is wholly clear of the one that it leads to, on that side.
 pub spec fn keeps_sides(figures: [Figure], labels: [Label], xs: [Int]) -> Bool {
@@ -70,15 +68,16 @@ fn find_reaches(figures: [Figure], labels: [Label], levels: [Int]) -> List<Reach
   var right = List<Outline?>.filled(figures.size, none)
   for at, figure in reverse figures {
     half_width = labels[at].half_width
-    var outline = left_or_above[at].take() else Outline { spans: [], level: levels[at] - 1 }
-    outline.extend_to(levels[at])
+    var outline = left_or_above[at].take() else Outline { level: levels[at] - 1 }
     if right[at].take() is some(found) {
       var pollen = found
-      pollen.extend_to(levels[at])
+      outline.extend_to(levels[at], 0)
+      pollen.extend_to(levels[at], 0)
       reaches[at] = max(reaches[at], reach_between(outline, pollen, half_width))
       outline = joined(outline, pollen, reaches[at])
     } else {
-      outline.set(0, Span { left: -half_width, right: half_width })
+      outline.extend_to(levels[at] - 1, 0)
+      outline.extend_to(levels[at], half_width)
     }
 
     next = figure.leads_to else continue
@@ -91,43 +90,25 @@ fn find_reaches(figures: [Figure], labels: [Label], levels: [Int]) -> List<Reach
   reaches
 }
 
-// Adds the line that runs down from the figure, so that nothing is put in its way.
-fn Outline.extend_to(edit self, level: Int) {
-  @spans.grow_by(level - @level, Span { left: -@shift, right: -@shift })
+// Adds a box, or with no width the line that runs down from one, so that nothing is put in its way.
+fn Outline.extend_to(edit self, level: Int, half_width: Int) {
+  require level >= @level
+
+  if level == @level { return }
+  @left.add_below(@level + 1, half_width)
+  @right.add_below(@level + 1, half_width)
   @level = level
 }
 
-// `up` counts levels from the outline's lowest.
-fn Outline.get(self, up: Int) -> Span {
-  span = @spans[@spans.size - 1 - up]
-  Span { left: span.left + @shift, right: span.right + @shift }
-}
-
-fn Outline.set(edit self, up: Int, span: Span) {
-  @spans[@spans.size - 1 - up] = Span { left: span.left - @shift, right: span.right - @shift }
-}
-
 fn reach_between(seed: Outline, pollen: Outline, cross_half_width: Int) -> Reach {
-  var reach = max(seed.get(0).right, -pollen.get(0).left) + shortest_arm + cross_half_width
-  for up in 1..min(seed.spans.size, pollen.spans.size) {
-    reach = max(reach, (seed.get(up).right + gap - pollen.get(up).left).ceil_div(2))
-  }
-
-  reach
+  beside_cross = max(seed.right.lowest(), pollen.left.lowest()) + shortest_arm + cross_half_width
+  max(beside_cross, (contour.widest_pair(seed.right, pollen.left) + gap).ceil_div(2))
 }
 
-// This reuses the taller outline, so that a long line of crosses isn't copied at each one.
 fn joined(take seed: Outline, take pollen: Outline, reach: Reach) -> Outline {
-  seed.shift -= reach
-  pollen.shift += reach
-  if seed.spans.size >= pollen.spans.size { widened(seed, pollen) } else { widened(pollen, seed) }
-}
-
-fn widened(take taller: Outline, shorter: Outline) -> Outline {
-  for up in 0..shorter.spans.size {
-    (a, b) = (taller.get(up), shorter.get(up))
-    taller.set(up, Span { left: min(a.left, b.left), right: max(a.right, b.right) })
+  Outline {
+    left: contour.in_front(take seed.left, take pollen.left, reach),
+    right: contour.in_front(take pollen.right, take seed.right, reach),
+    level: seed.level,
   }
-
-  taller
 }
