@@ -8,6 +8,13 @@
 - **What if the recurrent parent bears the seed in only some generations of a run?** One step can't
   have the seed parent on the left for both directions, so the run is split where they change.
 - **Which year does a winter belong to?** The one in which it begins, so it follows that autumn.
+- **May a lot dated `2020` have a parent from `2020 spring`?** It's refused, since a year by itself
+  comes before that year's seasons. It could instead mean "some time that year", and follow its parent.
+- **Should the outline bracket a name that has a × in it?** It doesn't, so `A × B × C` doesn't show
+  whether the seed parent is `A` or `A × B`. The picture does, since each name has a box.
+- **Should a file that isn't strictly CSV be read?** A quote in an unquoted cell, as in `6" fruit`, and
+  lines that end in CR alone are refused with their line. They could be repaired, at the risk of
+  misreading a row.
 
 ## Rules that must always hold
 1. The parent that bore the seed is on the left of every cross.
@@ -21,6 +28,7 @@
 ## Other rules
 - A cross is a backcross if one side is a parent of the other, or a parent of the cross that the other
   was selfed from. A cross to a more distant ancestor is an ordinary cross.
+- A lot that's used more than once is drawn in full at the highest step that uses it.
 - A parent may be from the same season as its offspring, but not from a later one.
 - A year by itself comes before that year's named or numbered seasons.
 - A mistake anywhere in the notebook stops the chart, even if it's outside the chosen lot's history.
