@@ -121,3 +121,31 @@ test "a name or a note can't send codes to the terminal, or turn the line around
   expect text
     == "Undated\n  A\u{fffd} = founder  (\u{fffd}b)\n2020\n  X = A\u{fffd} × unknown pollen\n"
 }
+
+test "two crosses of lots that are named after their own crosses can be told apart" {
+  rows = """
+    Sungold
+    Brandywine
+    Currant
+    Sungold × Brandywine,2020,Sungold,Brandywine
+    Brandywine × Currant,2020,Brandywine,Currant
+    21-1,2021,Sungold × Brandywine,Currant
+    21-2,2021,Sungold,Brandywine × Currant
+    22-1,2022,21-1,21-2
+    """
+  expect render(helpers.scheme_of(rows, "22-1")) == """
+    Undated
+      Sungold = founder
+      Brandywine = founder
+      Currant = founder
+    2020
+      Sungold × Brandywine = Sungold × Brandywine
+      Brandywine × Currant = Brandywine × Currant
+    2021
+      21-1 = (Sungold × Brandywine) × Currant
+      21-2 = Sungold × (Brandywine × Currant)
+    2022
+      22-1 = 21-1 × 21-2
+
+    """
+}
