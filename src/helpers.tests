@@ -20,7 +20,7 @@ pub type Action =
 
 pub data Move { action: Action, repeats: u8, is_new_season: Bool }
 
-// A made-up notebook's row. Lot n is named Ln, and a pollen parent of none is unknown.
+// A made-up notebook's row. Lot n is named Ln by default, and a pollen parent of none is unknown.
 pub data Row { year: Int?, seed: Int?, pollen: Int?, is_sib: Bool = false }
 
 pub fn breed(moves: [Move]) -> List<Row> {
@@ -61,19 +61,23 @@ pub fn breed(moves: [Move]) -> List<Row> {
 // Charts the last row's lot.
 pub fn scheme_of_rows(rows: [Row]) -> Scheme { scheme_of(text_of(rows), "L{rows.size - 1}") }
 
-// The rows are written newest first, so that the code has to sort them.
 pub fn text_of(rows: [Row]) -> Text {
+  text_with_names(rows, List.filled_by(rows.size, id => "L{id}"))
+}
+
+// The rows are written newest first, so that the code has to sort them.
+pub fn text_with_names(rows: [Row], names: [Text]) -> Text {
   var text = ""
   for id, row in reverse rows {
     year = if row.year is some(number) { "{number}" } else { "" }
-    pollen = if row.is_sib { "sib" } else { name_or_blank(row.pollen) }
+    pollen = if row.is_sib { "sib" } else { name_or_blank(row.pollen, names) }
     note = "a note ".repeat(id * 5 % 7)
-    text.add("L{id},{year},{name_or_blank(row.seed)},{pollen},{note}\n")
+    text.add("{names[id]},{year},{name_or_blank(row.seed, names)},{pollen},{note}\n")
   }
 
   text
 }
 
-fn name_or_blank(lot: Int?) -> Text {
-  if lot is some(id) { "L{id}" } else { "" }
+fn name_or_blank(lot: Int?, names: [Text]) -> Text {
+  if lot is some(id) { names[id] } else { "" }
 }

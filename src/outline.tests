@@ -1,4 +1,5 @@
 // Compares the whole path from a notebook's text to its outline with a slow model of the spec.
+import unicode
 import ./helpers { Move, Row }
 
 // `kind` is the same for generations that belong in one run, and empty for any other lot.
@@ -55,33 +56,62 @@ fn merge_one(edit steps: List<ModelStep>) -> Bool {
   false
 }
 
-fn model_line(rows: [Row], step: ModelStep) -> Text {
-  seed = step.seed else return "L{step.lot} = founder"
-  pollen = step.pollen else return "L{step.lot} = L{seed} × unknown pollen"
-  if rows[step.lot].is_sib { return "L{step.lot} = L{seed} × its sibling" }
+// The ways to name a lot, whose number stands for the #.
+table Naming    | pattern: Str | looks_like_cross: Bool {
+  plain         | "L#"         | false
+  first_x       | "X L#"       | false
+  last_x        | "L# x"       | false
+  x_in_word     | "L#xB"       | false
+  x_ends_word   | "Max L#"     | false
+  x_begins_word | "L# X-17"    | false
+  in_brackets   | "(L#)"       | false
+  sign          | "L# × B"     | true
+  tight_sign    | "L#×B"       | true
+  first_sign    | "×L#"        | true
+  small_x       | "L# x B"     | true
+  capital_x     | "L# X B"     | true
+  own_brackets  | "(L# x B)"   | true
+}
+
+// `names` are as they're written after the =.
+fn model_description(rows: [Row], names: [Text], step: ModelStep) -> Text {
+  seed = names[step.seed else return "founder"]
+  pollen = names[step.pollen else return "{seed} × unknown pollen"]
+  if rows[step.lot].is_sib { return "{seed} × its sibling" }
   count = if step.through.is_empty() {
     "1 generation"
   } else {
-    names = step.through.map(lot => "L{lot}").join(", ")
-    "{step.through.size + 1} generations, through {names}"
+    "{step.through.size + 1} generations, through {step.through.map(lot => names[lot]).join(", ")}"
   }
 
-  match step.kind.cut(' ') {
-    ("", _) => "L{step.lot} = L{seed} × L{pollen}"
-    (_, none) => "L{step.lot} = L{seed} selfed for {count}"
-    (_, some(mate)) => "L{step.lot} = L{seed} × L{pollen}, backcrossed to {mate} for {count}"
+  match step.kind.cut(' ').0 {
+    "" => "{seed} × {pollen}"
+    "selfed" => "{seed} selfed for {count}"
+    "seed" => "{seed} × {pollen}, backcrossed to {seed} for {count}"
+    else => "{seed} × {pollen}, backcrossed to {pollen} for {count}"
   }
 }
 
-test "the outline has the model's steps, each under its season" (moves: List<Move>) {
+test "the outline has the model's steps, each under its season" (
+  moves: List<Move>,
+  namings: List<Naming>,
+) {
   rows = helpers.breed(moves)
+  var names = List<Text>(), names_in_steps = List<Text>()
+  for id in 0..rows.size {
+    naming: Naming = if namings.is_empty() { :plain } else { namings[id % namings.size] }
+    name = naming.pattern.replace("#", "{id}")
+    names.push(name)
+    names_in_steps.push(if naming.looks_like_cross { "({name})" } else { name })
+  }
+
   expected = model_steps(rows).map(step => {
     heading = if rows[step.lot].year is some(year) { "{year}" } else { "Undated" }
-    "{heading}: {model_line(rows, step)}"
+    "{heading}: {names[step.lot]} = {model_description(rows, names_in_steps, step)}"
   })
 
   var found = List<Text>(), heading = ""
-  text = render(helpers.scheme_of_rows(rows))
+  text = render(helpers.scheme_of(helpers.text_with_names(rows, names), names[rows.size - 1]))
   for line in text.lines() {
     if line.strip_prefix("  ") is some(step) {
       found.push("{heading}: {step.cut_text("  (").0}")
@@ -91,6 +121,54 @@ test "the outline has the model's steps, each under its season" (moves: List<Mov
   }
 
   expect found.sorted() == expected.sorted()
+}
+
+// How a breeder might build a name out of others.
+type Name = word | bracketed(Name) | joined(Name, Joint, Name)
+
+table Joint  | text: Str {
+  sign       | " × "
+  tight_sign | "×"
+  small_x    | " x "
+  capital_x  | " X "
+  space      | " "
+}
+
+fn Name.spelled_with(self, word: Str) -> Text {
+  match self {
+    :word => word
+    :bracketed(inner) => "({inner.spelled_with(word)})"
+    :joined(left, joint, right) => left.spelled_with(word) + joint.text + right.spelled_with(word)
+  }
+}
+
+// What a reader could take for the seed parent: all that's before a sign that isn't in brackets.
+fn seed_parents_in(description: Str) -> List<Str> {
+  var found = List<Str>(), depth = 0
+  for (at, char) in unicode.char_indices(description) {
+    if char == '(' { depth += 1 }
+    if char == ')' { depth -= 1 }
+    is_sign = char == '×' or description[at..].first_bytes(3).lower_ascii() == " x "
+    if is_sign and depth == 0 { found.push(description[..at].trim()) }
+  }
+
+  found
+}
+
+test "however lots are named, a cross can be read in just one way" (one: Name, other: Name) {
+  (a, b) = (one.spelled_with("A"), other.spelled_with("B"))
+  (rows, seed) = each(
+    ("{a}\n{b}\nLast,2020,{a},{b}", a),
+    ("{a}\nLast,2020,{a},?", a),
+    ("{a}\nLast,2020,{a},sib", a),
+    ("{a}\nWild\n{b},2020,{a},Wild\nLast,2021,{a},{b}", a),
+    ("{a}\nWild\n{b},2020,{a},Wild\nLast,2021,{b},{a}", b),
+  )
+
+  text = render(helpers.scheme_of(rows, "Last"))
+  description = text.cut_text("  Last = ").1 else panic("the outline has the chosen lot")
+  readings = seed_parents_in(description)
+  expect readings == [seed] or readings == ["({seed})"]
 }
 
 test "each of a year's seasons has one heading, however it's spelled" {
