@@ -10,8 +10,6 @@
 - **Which year does a winter belong to?** The one in which it begins, so it follows that autumn.
 - **May a lot dated `2020` have a parent from `2020 spring`?** It's refused, since a year by itself
   comes before that year's seasons. It could instead mean "some time that year", and follow its parent.
-- **Should the outline bracket a name that has a × in it?** It doesn't, so `A × B × C` doesn't show
-  whether the seed parent is `A` or `A × B`. The picture does, since each name has a box.
 - **Should a file that isn't strictly CSV be read?** A quote in an unquoted cell, as in `6" fruit`, and
   lines that end in CR alone are refused with their line. They could be repaired, at the risk of
   misreading a row.
@@ -24,6 +22,8 @@
 5. Every ancestor of my lot is drawn or counted in a run, and no other lot is.
 6. Each dated lot that's drawn is in its own season's row, below its parents, and nothing covers it.
 7. A notebook that contradicts itself is refused, with the line to mend, and is never overwritten.
+8. From the outline alone, I can tell which parent bore the seed, even when lots are named after
+   their crosses.
 
 ## Other rules
 - A cross is a backcross if one side is a parent of the other, or a parent of the cross that the other
@@ -37,6 +37,7 @@
 - If the notebook comes through a pipe, `-o` replaces only an earlier chart or an empty file, since
   any other file could be the notebook.
 - In the outline and in a run's tooltip, a name in a script such as Hebrew or Arabic has an invisible
-  left-to-right mark at each end, so that the seed parent is still shown on the left.
+  left-to-right mark at each end, so that the seed parent is still shown on the left. The marks go
+  inside any brackets that the outline adds.
 - One year can't have both named and numbered seasons.
 - A season in which only folded lots were made has no row.

@@ -20,6 +20,10 @@ Without `-o` it prints, and a notebook named `-` is standard input. `--text` giv
     2022 summer
       22-02 = 20-03 selfed for 2 generations, through 21-01  (blight resistance fixed)
 
+After the `=`, a name that looks like a cross gets a pair of round brackets, even if it has its own:
+`21-1 = (Sungold × Brandywine) × Currant`. That's a name with a × anywhere, or with an `x` or `X` that
+has a space on each side. Names get no brackets anywhere else.
+
 It exits with 1 for a mistake in the notebook or a lot that isn't there, 2 for a wrong command line or
 a notebook that can't be read, and 3 if the chart can't be written.
 
@@ -77,6 +81,7 @@ own `>` and `>>` aren't checked.
   words. These are compared with a slow model on generated notebooks.
 - That lots are in their seasons' rows and below their parents, and that nothing overlaps. Text widths
   are estimates, which are tested against Helvetica's for the Latin letters only.
+- That the outline shows which parent bore the seed when lots are named after their crosses.
 - That names written from right to left keep their places in the outline.
 - The SVG itself, including its labels, counts, signs and key. A script follows the lines of 300
   charts, and checks them against their notebooks. Those have sibling crosses, unknown pollen, every

@@ -5,7 +5,7 @@ import ./scheme { Run, Scheme, Step }
 import ./season
 
 pub fn render(scheme: Scheme) -> Text {
-  names = scheme.lots.map(lot => printable(lot.name))
+  names = scheme.lots.map(lot => name_in_step(lot.name))
   var lines = List<Text>()
   var current: (Int, Int)? = none
   for id, lot in scheme.lots {
@@ -16,13 +16,22 @@ pub fn render(scheme: Scheme) -> Text {
     }
 
     note = if lot.note.is_empty() { "" } else { "  ({printable(lot.note)})" }
-    lines.push("  {names[id]} = {describe(names, step)}{note}")
+    lines.push("  {printable(lot.name)} = {describe(names, step)}{note}")
   }
 
   lines.map(line => line + "\n").join("")
 }
 
 fn printable(text: Str) -> Text { direction.fenced(printf.replace_control_chars(text)) }
+
+// Without brackets, "A × B × C" wouldn't say whether the seed parent is A or A × B.
+fn name_in_step(name: Str) -> Text {
+  if looks_like_cross(name) { "({printable(name)})" } else { printable(name) }
+}
+
+fn looks_like_cross(name: Str) -> Bool {
+  name.contains("×") or name.contains(" x ") or name.contains(" X ")
+}
 
 // Whether the text begins as every outline does, with a heading and a founder.
 pub fn is_outline(text: Str) -> Bool {

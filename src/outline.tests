@@ -227,3 +227,74 @@ test "two crosses of lots that are named after their own crosses can be told apa
 
     """
 }
+
+test "a run's lots get brackets, but its note and the name that begins its line don't" {
+  rows = """
+    Ohio x Rutgers
+    Wild
+    OR X Wild,2019,Ohio x Rutgers,Wild
+    OR×Wild BC1,2020,Ohio x Rutgers,OR X Wild
+    BC2,2021,Ohio x Rutgers,OR×Wild BC1
+    BC3,2022,Ohio x Rutgers,BC2,fruit 6 x 8 cm
+    """
+  expect render(helpers.scheme_of(rows, "BC3")) == """
+    Undated
+      Ohio x Rutgers = founder
+      Wild = founder
+    2019
+      OR X Wild = (Ohio x Rutgers) × Wild
+    2022
+      BC3 = (Ohio x Rutgers) × (OR X Wild), backcrossed to (Ohio x Rutgers) for 3 generations, through (OR×Wild BC1), BC2  (fruit 6 x 8 cm)
+
+    """
+}
+
+test "a name gets brackets even if it has its own" {
+  rows = """
+    (A × B) × C
+    ABC x 2,2019,(A × B) × C,self
+    (ABC x 3),2020,ABC x 2,self
+    ABC x 4,2021,(ABC x 3),sib
+    Last,2022,ABC x 4,OP
+    """
+  expect render(helpers.scheme_of(rows, "Last")) == """
+    Undated
+      (A × B) × C = founder
+    2020
+      (ABC x 3) = ((A × B) × C) selfed for 2 generations, through (ABC x 2)
+    2021
+      ABC x 4 = ((ABC x 3)) × its sibling
+    2022
+      Last = (ABC x 4) × unknown pollen
+
+    """
+}
+
+test "an x without a space on each side doesn't make a name a cross" {
+  rows = "X-17\nRoma x\nBig Max F1,2019\nSGxBW,2020,X-17,Roma x\nNext,2021,SGxBW,Big Max F1"
+  expect render(helpers.scheme_of(rows, "Next")) == """
+    Undated
+      X-17 = founder
+      Roma x = founder
+    2019
+      Big Max F1 = founder
+    2020
+      SGxBW = X-17 × Roma x
+    2021
+      Next = SGxBW × Big Max F1
+
+    """
+}
+
+test "a name's direction marks stay inside its brackets" {
+  name = "תמר × שני"
+  expect render(helpers.scheme_of("{name}\nRoma,2019\nF1,2020,{name},Roma", "F1")) == """
+    Undated
+      \u{200e}{name}\u{200e} = founder
+    2019
+      Roma = founder
+    2020
+      F1 = (\u{200e}{name}\u{200e}) × Roma
+
+    """
+}

@@ -52,6 +52,12 @@ test "a run lists its lots in a tooltip" {
   expect picture.contains("<title>S1 → S2 → X</title>")
 }
 
+test "a name that looks like a cross gets no brackets in the picture" {
+  picture = picture_of_x("A × B\nC\nF1,2019,C,A × B\nB x 1,2020,F1,A × B\nX,2021,B x 1,A × B")
+  expect picture.contains(">A × B<") and picture.contains(">to A × B<")
+  expect picture.contains("<title>B x 1 → X</title>") and not picture.contains("(A")
+}
+
 test "a lot and its repeats share a color that other lots don't have" {
   picture = picture_of_x("A\nB\nF,2020,A,B\nG,2020,B,A\nX,2021,F,G")
   kind = each("lot tint0", "repeat tint0", "lot tint1", "repeat tint1")
