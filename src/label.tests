@@ -26,3 +26,10 @@ test "wide letters get more room" {
   expect width_of("ill", :name) < width_of("one", :name) < width_of("WWW", :name)
   expect width_of("桃太郎", :name) >= 3 * Style.name.font_size
 }
+
+fn box_width_of(name: Str) -> Int { 2 * of(:lot(0), helpers.scheme_of(name, name)).half_width }
+
+// The widths in these tests are the pixels that Chromium draws.
+test "a name in Cyrillic is inside its box" {
+  expect box_width_of("Бычье сердце розовое крупноплодное") > 272
+}
