@@ -33,3 +33,8 @@ fn box_width_of(name: Str) -> Int { 2 * of(:lot(0), helpers.scheme_of(name, name
 test "a name in Cyrillic is inside its box" {
   expect box_width_of("Бычье сердце розовое крупноплодное") > 272
 }
+
+test "a name of wide letters is inside its box" {
+  (name, width) = each(("ш".repeat(40), 467), ("ω".repeat(40), 474), ("œ".repeat(20), 265))
+  expect box_width_of(name) > width
+}
