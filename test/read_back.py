@@ -7,9 +7,11 @@ import csv
 import io
 import itertools
 import os
+import pathlib
 import random
 import re
 import subprocess
+import unicodedata
 import xml.etree.ElementTree as ElementTree
 
 SVG = "{http://www.w3.org/2000/svg}"
@@ -17,20 +19,27 @@ FEMALE = "\N{FEMALE SIGN}\N{VARIATION SELECTOR-15}"
 MALE = "\N{MALE SIGN}\N{VARIATION SELECTOR-15}"
 
 NAMES = ["L", "L", "L", "Aunt Ruby's German Green ", "Cœur de Bœuf ", 'W&M <"Mammoth">, row ', "Selfish ill "]
+NAMES += ["Бычье сердце розовое крупноплодное ", "Τοματάκι Σαντορίνης ", "Malinowy Ożarowski żółty "]
 NOTES = ["", "", "", "F1", "self", "large fruit, clean leaves in a wet year; " * 3 + "keep", "x" * 60 + " <&>"]
 SEASON_NAMES = [["spring"], ["Summer"], ["autumn", "fall"], ["WINTER"]]
 
 # Helvetica's widths, in thousandths of an em. These come from the font, and not from the program.
-WIDTHS = {
+HELVETICA = {
     "normal": {
         191: "'", 222: "ijl", 278: " ,.:;/Ift", 333: "-r", 355: '"', 500: "Jcksvxyz", 556: "0123456789?L_abdeghnopqu–",
-        584: "<>×", 611: "FTZ", 667: "&ABEKPSVXY", 722: "CDHNRUw", 750: "♀♂", 778: "GOQ", 833: "Mm", 944: "Wœ",
+        584: "<>×", 611: "FTZ", 667: "&ABEKPSVXY", 722: "CDHNRUw", 750: "♀♂", 778: "GOQ", 833: "Mm", 944: "W",
     },
     "bold": {
         238: "'", 278: " ,./Iijl", 333: "-:;ft", 389: "r", 474: '"', 500: "z", 556: "0123456789J_aceksvxy–",
-        584: "<>×", 611: "?FLTZbdghnopqu", 667: "EPSVXY", 722: "&ABCDHKNRU", 778: "GOQw", 833: "M", 889: "m", 944: "Wœ",
+        584: "<>×", 611: "?FLTZbdghnopqu", 667: "EPSVXY", 722: "&ABCDHKNRU", 778: "GOQw", 833: "M", 889: "m", 944: "W",
     },
 }
+
+WIDTHS = {weight: {char: width for width, chars in rows.items() for char in chars} for weight, rows in HELVETICA.items()}
+for row in pathlib.Path(__file__).with_name("letter_widths.txt").read_text("utf-8").splitlines():
+    if not row.startswith("#"):
+        weight, width, letters = row.split(" ")
+        WIDTHS[weight].update(dict.fromkeys(letters, int(width)))
 
 Area = collections.namedtuple("Area", "left top right bottom")
 
@@ -84,9 +93,10 @@ def written(lots, rng):
 
 
 def area_of(text, shift=0):
-    widths = {char: width for width, chars in WIDTHS[text.get("font-weight", "normal")].items() for char in chars}
+    widths = WIDTHS[text.get("font-weight", "normal")]
     x, y, size = (int(text.get(name)) for name in ("x", "y", "font-size"))
-    width = size * sum(widths[char] for char in text.text.replace("\N{VARIATION SELECTOR-15}", "")) / 1000
+    chars = unicodedata.normalize("NFC", text.text.replace("\N{VARIATION SELECTOR-15}", ""))
+    width = size * sum(widths[char] for char in chars) / 1000
     left = shift + x - width * {"start": 0, "middle": 0.5}[text.get("text-anchor")]
     return Area(left, y - 0.75 * size, left + width, y + 0.25 * size)
 
@@ -237,10 +247,9 @@ def check_nothing_is_covered(picture, rows, tree, figures):
     assert are_apart(areas) and all(is_inside(area, page) for area in areas)
 
 
-def check(rng):
-    lots, chosen = make_notebook(rng)
+def check(lots, chosen, notebook):
     command = [os.environ["PROGRAM"], "-", chosen]
-    run = subprocess.run(command, input=written(lots, rng).encode(), capture_output=True, check=True)
+    run = subprocess.run(command, input=notebook.encode(), capture_output=True, check=True)
     picture = ElementTree.fromstring(run.stdout)
     check_key(picture)
     *rows, tree = picture.find(SVG + "g")
@@ -265,11 +274,33 @@ def check(rng):
     check_nothing_is_covered(picture, rows, tree, figures)
 
 
-for number in range(300):
-    try:
-        check(random.Random(number))
-    except Exception:
-        rng = random.Random(number)
+def notebook_in_letter(letter):
+    """Has names of just this letter in a box, a repeat, a run and the title. They're so long that no
+    padding can make up for a letter that has too little room."""
+    mate, chosen = letter * 200, letter * 300
+    lots = {
+        mate: Lot(None, "", "", "", ""),
+        "0": Lot(None, "", "", "", ""),
+        "1": Lot(0, "2000", mate, "0", ""),
+        chosen: Lot(1, "2001", mate, "1", ""),
+    }
+    rows = [f"{name},{lot.season},{lot.seed},{lot.pollen}" for name, lot in lots.items()]
+    return lots, chosen, "\n".join(["lot,season,seed parent,pollen parent", *rows])
+
+
+def notebooks():
+    for rng in map(random.Random, range(300)):
         lots, chosen = make_notebook(rng)
-        print(f"failed on {chosen} in\n{written(lots, rng)}")
+        yield lots, chosen, written(lots, rng)
+
+    # An accent may be typed as part of its letter, or after it.
+    letters = set(filter(str.isalpha, WIDTHS["bold"]))
+    yield from map(notebook_in_letter, sorted(letters | {unicodedata.normalize("NFD", letter) for letter in letters}))
+
+
+for lots, chosen, notebook in notebooks():
+    try:
+        check(lots, chosen, notebook)
+    except Exception:
+        print(f"failed on {chosen} in\n{notebook}")
         raise
