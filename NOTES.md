@@ -24,6 +24,7 @@
 7. A notebook that contradicts itself is refused, with the line to mend, and is never overwritten.
 8. From the outline alone, I can tell which parent bore the seed, even when lots are named after
    their crosses.
+9. A name in Latin, Greek or Cyrillic letters stays inside its box.
 
 ## Other rules
 - A cross is a backcross if one side is a parent of the other, or a parent of the cross that the other

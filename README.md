@@ -79,8 +79,10 @@ own `>` and `>>` aren't checked.
   leaves the earlier chart as it was.
 - Which crosses count as backcrosses, that runs are folded as far as they can be, and the outline's
   words. These are compared with a slow model on generated notebooks.
-- That lots are in their seasons' rows and below their parents, and that nothing overlaps. Text widths
-  are estimates, which are tested against Helvetica's for the Latin letters only.
+- That lots are in their seasons' rows and below their parents, and that nothing overlaps.
+- That a name in Latin, Greek or Cyrillic letters stays inside its box. Text widths are estimates.
+  They're tested for each such letter that Liberation Sans or DejaVu has, against those fonts' widths.
+  Other fonts, other scripts and emoji aren't measured.
 - That the outline shows which parent bore the seed when lots are named after their crosses.
 - That names written from right to left keep their places in the outline.
 - The SVG itself, including its labels, counts, signs and key. A script follows the lines of 300

@@ -74,7 +74,10 @@ fn detail(text: Str) -> Line { Line { text, style: :detail } }
 
 fn around(take lines: List<Line>) -> Label {
   height = lines.sum(line => line.style.line_height) + 2 * padding_down
-  half_width = widest(lines).ceil_div(2) + padding_across
+
+  // G, O and Q in plain type are 4% wider than their estimate, which adds up in a very long name.
+  width = widest(lines)
+  half_width = width.ceil_div(2) + max(padding_across, width.ceil_div(50))
   Label { lines, half_width, height }
 }
 
@@ -98,6 +101,28 @@ fn hundredths_of_em(char: Char) -> Int {
     'm' | 'w' | 'M' | 'W' | '@' | '%' => 100
     'A'..='Z' | '&' => 75
     ' '..='~' => 58
+    '\u{300}'..='\u{36f}' => 30  // An accent can widen its letter, or bring in a wider font.
+    _ if wide_letters.get(char) is some(width) => width
     else => unicode.char_width(char) * if unicode.is_lower(char) { 72 } else { 95 }
   }
+}
+
+// The Latin, Greek and Cyrillic letters that need more room than others of their case, going by
+// test/letter_widths.txt.
+const wide_letters: Map<Char, Int> = by_letter([
+  (80, "ŵƴɋɗɝɠɮɳɷɸʊʘʠʫʯͳωώϕыюѥѧҋңҩҽҿӆӊԏԥᴁᴍᴝᴥᴪẁẃẅⱱⱷꚋꜩꝋﬀﬅ"),
+  (90, "æƣǽȡȵɚɶʉʍʨʪϖфшщњѡѻѿҡҥӎӹԃԅԝᴡẇẉẘὠὡὢὣὤὥὦὧὼώᾠᾡᾢᾣᾤᾥᾦᾧῲῳῴῶῷꙗꙫꜹꜻꜽꝓ"),
+  (100, "ÆŒœƕƜǌǣǼɯɰɱʦʩͲљѭѰѱѹѺҗҧҵҼҾӂӕӝӸԉԋԕԖԗԙԡԣᴂᴞᵫḿṁṃἊἋἜἝἮἯὌὟὬὮὯᾊᾋᾞᾟᾬᾮᾯῪῸⱳꙑꙕꙣꙥꙪꜨꜳꜵꜷꜸꜺꜼꟺﬆ"),
+  (110, "ƢǋǢȸȹʣʥЉЊЮѠѩѸѽѾҤҴӍӔԂԄԘԜᴔẆẈἚἛἬὍὭᾜᾭῊῺꙍꙔꙖꙢꙤꙧꙭꚙꝏﬃﬄ"),
+  (120, "ǊǶʤѬҖҦӁӜԈԊԔԠԢἪἫἭὊὋὛὝὪὫᾚᾛᾝᾪᾫⱲꙐꙦꜶ"),
+  (145, "ǄǅǆǱǲǳѨѼꙌꙬꚘꜲꜴꝎꟿ"),
+])
+
+fn by_letter(groups: [(Int, Str)]) -> Map<Char, Int> {
+  var widths = Map<Char, Int>()
+  for (width, letters) in groups {
+    for letter in letters.chars { widths[letter] = width }
+  }
+
+  widths
 }
