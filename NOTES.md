@@ -1,19 +1,5 @@
 # Notes
 
-## Open questions about the spec
-- **Is a lot that's named as both parents selfed?** It could also be two plants of that lot. It's
-  read as selfing, and a breeder writes `sib` for the other meaning.
-- **Does the first cross count in a run of backcrosses?** It doesn't. Donor × R, and then three more
-  crosses to R, is drawn as one cross and a run of 3 generations, as in the usual "BC3".
-- **What if the recurrent parent bears the seed in only some generations of a run?** One step can't
-  have the seed parent on the left for both directions, so the run is split where they change.
-- **Which year does a winter belong to?** The one in which it begins, so it follows that autumn.
-- **May a lot dated `2020` have a parent from `2020 spring`?** It's refused, since a year by itself
-  comes before that year's seasons. It could instead mean "some time that year", and follow its parent.
-- **Should a file that isn't strictly CSV be read?** A quote in an unquoted cell, as in `6" fruit`, and
-  lines that end in CR alone are refused with their line. They could be repaired, at the risk of
-  misreading a row.
-
 ## Rules that must always hold
 1. The parent that bore the seed is on the left of every cross.
 2. A folded run says exactly how many generations it stands for.
@@ -27,11 +13,19 @@
 9. A name in Latin, Greek or Cyrillic letters stays inside its box.
 
 ## Other rules
+- A lot that's named as both parents is selfed. A breeder writes `sib` for two plants of that lot.
+- The first cross isn't a backcross. Donor × R, and then three more crosses to R, is drawn as one
+  cross and a run of 3 generations, as in the usual "BC3".
+- A run of backcrosses is split where its direction changes, since one step can't have the seed parent
+  on the left for both.
 - A cross is a backcross if one side is a parent of the other, or a parent of the cross that the other
   was selfed from. A cross to a more distant ancestor is an ordinary cross.
 - A lot that's used more than once is drawn in full at the highest step that uses it.
 - A parent may be from the same season as its offspring, but not from a later one.
-- A year by itself comes before that year's named or numbered seasons.
+- A winter belongs to the year in which it begins, so it follows that year's autumn.
+- A year by itself comes before that year's named or numbered seasons. So a lot dated `2020` with a
+  parent from `2020 spring` or `2020-1` is refused, and the message says to give the lot a season.
+  No other message about a later season says that.
 - A mistake anywhere in the notebook stops the chart, even if it's outside the chosen lot's history.
 - Lots' names are matched whatever their case and spacing, and the words for kinds of pollen, such as
   `self` and `OP`, can't be names.
