@@ -265,7 +265,12 @@ fn find_parent(entries: [Entry], ids: Map<Text, Int>, child: Entry, name: Str) -
   id = ids.get(unicode.name_key(name))
     else fail Mistake { line, message: "the parent \"{name}\" has no row of its own" }
   if entries[id].season is some(made) and made.order() > season.order_of(child.season) {
-    fail Mistake { line, message: "the parent \"{name}\" is from a later season, {made.label}" }
+    var message = "the parent \"{name}\" is from a later season, {made.label}"
+    if child.season is some(own) and own.style is :whole_year and own.year == made.year {
+      message.add("; a year by itself comes before its seasons, so give this lot a season")
+    }
+
+    fail Mistake { line, message }
   }
 
   id

@@ -62,6 +62,28 @@ test "entries that contradict each other are refused" {
   ]
 }
 
+test "a lot with only its parent's year is told to take a season" {
+  made = each("2020 spring", "Winter 2020", "2020-1", "2020-12")
+  parents = each("F1,self", "F1,A", "A,F1")
+  advice = "a year by itself comes before its seasons, so give this lot a season"
+  expect mistakes_in("A\nB\nF1,{made},A,B\nF2,2020,{parents}")
+    == ["5: the parent \"F1\" is from a later season, {made}; {advice}"]
+}
+
+test "no other lot with a later parent gets that advice" {
+  (own, made) = each(
+    ("2020", "2021"),
+    ("2020", "2021 spring"),
+    ("2020", "2021-1"),
+    ("2020 spring", "2020 summer"),
+    ("2020-1", "2020-2"),
+    ("2020 winter", "2021"),
+  )
+
+  expect mistakes_in("F1,{made}\nF2,{own},F1,self")
+    == ["3: the parent \"F1\" is from a later season, {made}"]
+}
+
 test "a lot can't be its own ancestor" {
   expect mistakes_in("A,2020,A,self") == ["2: a lot is its own ancestor: A from A"]
   expect mistakes_in("X\nA,2020,X,B\nB,2020,A,?")
