@@ -39,6 +39,11 @@ for the commas, and other columns are ignored.
 | `pollen parent` | A lot, `self`, or `sib` for another plant of the seed parent's lot. Naming the seed parent again means `self`. Blank, `?`, `OP`, `open` and `unknown` all mean that it isn't known. |
 | `note` | Optional. It's written under the lot's name, unless the lot is folded. |
 
+Two things are refused with their line, and aren't repaired:
+- A quote in an unquoted cell. Put the cell in quotes and double the one inside it, so that `6" fruit`
+  is written `"6"" fruit"`.
+- A line that ends in CR alone. Save the file with LF or CR LF.
+
 ## The chart
 - The seed parent ♀ is on the left of each ×, and the pollen parent ♂ is on the right.
 - A rounded step is a run, in the row of its last season. In a browser, point at it to see its lots.

@@ -91,6 +91,16 @@ test "whatever a spreadsheet has in another column, its export gives the same en
     == [("C", Parents { seed: "S", pollen: :lot("P") })]
 }
 
+test "a quote is read only if it's doubled in a quoted cell" {
+  expect entries_in(header + `Roma,,,,"6"" fruit"`)[0].note == `6" fruit`
+  expect mistakes_in(header + "A\nRoma,,,,6\" fruit") == ["3: an unquoted cell contains a quote"]
+}
+
+test "a line that ends in CR alone is refused" {
+  expect mistakes_in("{header}A\n".replace("\n", "\r")) == ["1: a CR isn't followed by an LF"]
+  expect mistakes_in(header + "A\nB\rC") == ["3: a CR isn't followed by an LF"]
+}
+
 test "a header needs each column once" {
   expect mistakes_in("lot,season,seed parent\nA") == [`1: the header has no "pollen parent" column`]
   expect mistakes_in(`"name";"year"`) == [`1: the header has no "lot" column`]
