@@ -1,5 +1,10 @@
 # Notes
 
+## Open questions about the spec
+- **Should a name whose own brackets don't pair up be marked in some other way?** It gets the usual
+  one pair, so `(A) × (B) × (C)` could be from seed of a lot named `(A)` or of one named `A) × (B`.
+  That falls short of rule 8 in a chart that has such names. The picture still tells them apart.
+
 ## Rules that must always hold
 1. The parent that bore the seed is on the left of every cross.
 2. A folded run says exactly how many generations it stands for.

@@ -88,7 +88,8 @@ own `>` and `>>` aren't checked.
 - That a name in Latin, Greek or Cyrillic letters stays inside its box. Text widths are estimates.
   They're tested for each such letter that Liberation Sans or DejaVu has, against those fonts' widths.
   Other fonts, other scripts and emoji aren't measured.
-- That the outline shows which parent bore the seed when lots are named after their crosses.
+- That the outline shows which parent bore the seed when lots are named after their crosses, so long
+  as a name's own brackets pair up.
 - That names written from right to left keep their places in the outline.
 - The SVG itself, including its labels, counts, signs and key. A script follows the lines of 300
   charts, and checks them against their notebooks. Those have sibling crosses, unknown pollen, every
