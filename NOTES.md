@@ -1,9 +1,9 @@
 # Notes
 
 ## Open questions about the spec
-- **Should a name whose own brackets don't pair up be marked in some other way?** It gets the usual
-  one pair, so `(A) × (B) × (C)` could be from seed of a lot named `(A)` or of one named `A) × (B`.
-  That falls short of rule 8 in a chart that has such names. The picture still tells them apart.
+- **Should other crosses of close relatives count as sibling crosses?** Only `sib` and two `F1` lots
+  with the very same parents do. So each of these is labeled `F1`: a cross of two `BC1F1` or two `F2`
+  sister lots, of two selfed lots of one founder, or of `Waltham × A` with `Waltham-16 × A`.
 
 ## Rules that must always hold
 1. The parent that bore the seed is on the left of every cross.
@@ -14,8 +14,11 @@
 6. Each dated lot that's drawn is in its own season's row, below its parents, and nothing covers it.
 7. A notebook that contradicts itself is refused, with the line to mend, and is never overwritten.
 8. From the outline alone, I can tell which parent bore the seed, even when lots are named after
-   their crosses.
-9. A name in Latin, Greek or Cyrillic letters stays inside its box.
+   their crosses, so long as a name's own brackets pair up.
+9. A name in Latin, Greek or Cyrillic letters stays inside its box, and inside the makeup's panel.
+10. Before rounding, my lot's shares add up to exactly the whole. Every founder in its history has one,
+    and unknown pollen's share never goes to a founder.
+11. A label counts every generation, folded or not, and never counts on across unknown pollen.
 
 ## Other rules
 - A lot that's named as both parents is selfed. A breeder writes `sib` for two plants of that lot.
@@ -23,8 +26,8 @@
   cross and a run of 3 generations, as in the usual "BC3".
 - A run of backcrosses is split where its direction changes, since one step can't have the seed parent
   on the left for both.
-- A cross is a backcross if one side is a parent of the other, or a parent of the cross that the other
-  was selfed from. A cross to a more distant ancestor is an ordinary cross.
+- The chart calls a cross a backcross if one side is a parent of the other, or a parent of the cross
+  that the other was selfed from. A cross to a more distant ancestor is drawn as an ordinary cross.
 - A lot that's used more than once is drawn in full at the highest step that uses it.
 - A parent may be from the same season as its offspring, but not from a later one.
 - A winter belongs to the year in which it begins, so it follows that year's autumn.
@@ -41,3 +44,29 @@
   inside any brackets that the outline adds.
 - One year can't have both named and numbered seasons.
 - A season in which only folded lots were made has no row.
+- A name whose own brackets don't pair up gets the usual one pair, and no other mark.
+- `--makeup` draws and folds the same lots. So a lot can have a `BC` label, and be drawn as an ordinary
+  cross.
+- A founder, or a lot from unknown pollen, has no label. Selfing from there gives `S1`, `S2` and so on,
+  and a sibling cross there keeps its seed parent's label, or lack of one.
+- An ordinary cross is `F1`, and each later selfing or sibling cross adds one. For labels, a cross of
+  two `F1` lots that have the same two parents, either way round, is a sibling cross.
+- A backcross is `BC1F1`, and selfing or sibling crosses go on to `BC1F2`. The first number rises if the
+  lot that's crossed back has a `BC` label for that same parent, whichever bears the seed. A backcross
+  to another parent starts again at 1.
+- For labels, a backcross is whatever the chart calls one. So is a cross where one side, followed back
+  past all its selfing and sibling crosses, reaches a lot that has the other side as a parent.
+- In that test, and in numbering backcrosses, a lot that comes from a founder by selfing and sibling
+  crosses alone counts as that founder.
+- A founder is all itself, a cross gets half from each parent, and selfing and sibling crosses change
+  nothing. A lot from unknown pollen gets half from its seed parent and half from unknown pollen.
+- The cytoplasm is from the founder that's reached by following seed parents only.
+- Shares are exact until they're rounded to a tenth of a percent, halves up. `<0.1%` stands for `0.0%`,
+  and `>99.9%` for a `100.0%` that's short of the whole.
+- Founders come largest exact share first, with ties in the order of the notebook's rows. All unknown
+  pollen is one line after them, if there's any.
+- In the outline, a label follows the name that begins its line, and the makeup follows the last
+  season. The makeup's names get no round brackets.
+- In the picture, a label has its own line under the name, only where its lot is drawn in full, and
+  doesn't look like a note. The makeup is in a panel below the last row that covers nothing, with a bar
+  in proportion to each share.

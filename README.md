@@ -24,6 +24,10 @@ After the `=`, a name that looks like a cross gets a pair of round brackets, eve
 `21-1 = (Sungold × Brandywine) × Currant`. That's a name with a × anywhere, or with an `x` or `X` that
 has a space on each side. Names get no brackets anywhere else.
 
+A name whose own brackets don't pair up gets the usual one pair and no other mark, so the outline may
+not show where it ends. `(A) × (B) × (C)` could be from seed of a lot named `(A)`, or of one named
+`A) × (B`. The picture still tells them apart.
+
 It exits with 1 for a mistake in the notebook or a lot that isn't there, 2 for a wrong command line or
 a notebook that can't be read, and 3 if the chart can't be written.
 
