@@ -58,6 +58,32 @@ pub fn breed(moves: [Move]) -> List<Row> {
   rows
 }
 
+// The parents are counted back from the newest lot.
+pub data Mating { seed: u8, pollen: u8?, is_sib: Bool, has_sister: Bool }
+
+// Mates near relatives, and ends with crosses that bring every lot into the last one's history.
+pub fn inbreed(matings: [Mating]) -> List<Row> {
+  var rows = List.filled(3, Row { year: none, seed: none, pollen: none })
+  for mating in matings {
+    reach = min(rows.size, 6)
+    seed = rows.size - 1 - Int(mating.seed) % reach
+    pollen = mating.pollen.map(back => rows.size - 1 - Int(back) % reach)
+    rows.push(Row { year: 2000, seed, pollen, is_sib: mating.is_sib and pollen == seed })
+    if mating.has_sister and pollen is some(other) {
+      rows.push(Row { year: 2000, seed: other, pollen: seed })
+    }
+  }
+
+  for id in 0..rows.size {
+    rows.push(Row { year: 2001, seed: rows.size - 1, pollen: id })
+  }
+
+  rows
+}
+
+// The position of the row for a lot that has its default name.
+pub fn number_of(name: Str) -> Int { name[1..].to_int() else panic("lot n is named Ln") }
+
 // Charts the last row's lot.
 pub fn scheme_of_rows(rows: [Row]) -> Scheme { scheme_of(text_of(rows), "L{rows.size - 1}") }
 

@@ -78,6 +78,18 @@ pub fn Scheme.names_in(self, run: Run) -> List<Text> {
   run.made.reversed().map(id => @lots[id].name)
 }
 
+// For each lot that the chart calls a backcross, folded or not, the parent that it was crossed to.
+pub fn Scheme.recurrent_parents(self) -> List<Int?> {
+  var parents = List<Int?>.filled(@lots.size, none)
+  for step in @steps {
+    if step is some(:run(run)) and run.method is :backcross(recurrent, _) {
+      for id in run.made { parents[id] = recurrent }
+    }
+  }
+
+  parents
+}
+
 pub fn Scheme.ranks(self) -> List<Rank> {
   var ranks = @lots.map(lot => Rank { season: season.order_of(lot.season), generation: 0 })
   for id, step in @steps {
