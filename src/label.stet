@@ -2,12 +2,14 @@
 import unicode
 import unicode/wrapping
 import ./figure { Shape }
+import ./makeup { Makeup }
 import ./scheme { Run, Scheme }
 
 // Sizes are in pixels.
 pub table Style | font_size: Int | line_height: Int | is_bold: Bool {
   title         | 22             | 28               | true
   name          | 14             | 18               | true
+  generation    | 13             | 18               | true
   count         | 12             | 16               | true
   detail        | 11             | 14               | false
 }
@@ -22,11 +24,12 @@ const padding_across = 12
 const note_width = 150.0
 const cross_half_size = 11
 
-pub fn of(shape: Shape, scheme: Scheme) -> Label {
+pub fn of(shape: Shape, scheme: Scheme, makeup: Makeup? = none) -> Label {
   match shape {
     :lot(id) => {
       lot = scheme.lots[id]
       var lines: List<Line> = [Line { text: lot.name, style: :name }]
+      if makeup?.label_of(id) is some(text) { lines.push(Line { text, style: :generation }) }
       if lot.origin is :founder { lines.push(detail("founder")) }
       if lot.origin is :cross(seed, pollen) and seed == pollen {
         lines.push(detail("sibling cross"))

@@ -38,3 +38,17 @@ test "a name of wide letters is inside its box" {
   (name, width) = each(("ш".repeat(40), 467), ("ω".repeat(40), 474), ("œ".repeat(20), 265))
   expect box_width_of(name) > width
 }
+
+test "a generation is under the name, in a style of its own, and not on a repeat" {
+  chart = helpers.scheme_of("A\nB\nF,2019,A,B\nX,2020,F,sib,F1", "X")
+  (id, added) = (chart.lots.size - 1, makeup.of(chart))
+  expect of(:lot(id), chart, added).lines == [
+    Line { text: "X", style: :name },
+    Line { text: "F2", style: :generation },
+    detail("sibling cross"),
+    detail("F1"),
+  ]
+
+  expect of(:repeat(id), chart, added) == of(:repeat(id), chart)
+  expect of(:lot(0), chart, added) == of(:lot(0), chart)
+}

@@ -2,6 +2,7 @@
 import ./columns
 import ./figure { Figure }
 import ./label { Label }
+import ./makeup { Makeup }
 import ./rows { Row }
 import ./scheme { Scheme }
 
@@ -20,13 +21,13 @@ pub spec fn Layout.keeps_sides(self) -> Bool {
     and columns.keeps_sides(@figures, @labels, @xs)
 }
 
-pub fn of(scheme: Scheme) -> Layout {
+pub fn of(scheme: Scheme, makeup: Makeup? = none) -> Layout {
   // Each cross has its seed parent, further left, and its pollen parent, further right.
   claim figure.is_chart_of(result.figures, scheme)
   claim result.keeps_sides()
 
   figures = figure.tree_of(scheme)
-  labels = figures.map(each => label.of(each.shape, scheme))
+  labels = figures.map(each => label.of(each.shape, scheme, makeup))
   down = rows.arrange(scheme, figures, labels)
   xs = columns.arrange(figures, labels, down.levels)
   Layout { figures, labels, xs, ys: down.ys, rows: down.rows }

@@ -3,6 +3,7 @@ import cli
 import io
 import system
 import ./entry { Mistake }
+import ./makeup
 import ./outline
 import ./svg
 import ./tracing
@@ -23,6 +24,7 @@ data Options {
   lot: Text,       // the lot to trace
   out: cli.File?,  // save to this file, and don't print
   text: Bool,      // write an outline in plain text, and not an SVG picture
+  makeup: Bool,    // add each lot's generation, and what the lot is made of
 }
 
 Options is cli.Cli { notebook as "NOTEBOOK", lot as "LOT", out as "-o --out FILE" }
@@ -69,7 +71,12 @@ fn run(options: Options) {
   text = bytes.utf8() else fail Failure.read_failed("the notebook has to be saved as UTF-8")
   found = tracing.scheme_of(text, options.lot) catch e { fail Failure.mistakes(e.all) }
   condensed = found else fail Failure.no_such_lot
-  output = if options.text { outline.render(condensed) } else { svg.render(condensed) }
+  added = if options.makeup { makeup.of(condensed) } else { none }
+  output = if options.text {
+    outline.render(condensed, added)
+  } else {
+    svg.render(condensed, added)
+  }
 
   out = options.out?.path()
   check_output(out, source) catch io.Error(e) { fail Failure.write_failed("{e}") }

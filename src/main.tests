@@ -116,3 +116,17 @@ test "with a pipe, any earlier chart or empty file is replaced" (moves: List<Mov
     }
   })
 }
+
+test "--makeup puts a label after the name that begins a line" with scenarios {
+  with_tool(() => {
+    expect run_command("book.csv F1 --text --makeup")
+      == CommandResult { stdout: f1_outline.replace("F1 =", "F1 [F1] =") }
+  })
+}
+
+test "--makeup puts labels in the picture too" with scenarios {
+  with_tool(() => {
+    expect run_command("book.csv F1 --makeup").stdout.contains(`class="generation"`)
+    expect not run_command("book.csv F1").stdout.contains(`class="generation"`)
+  })
+}

@@ -1,10 +1,11 @@
 // A scheme as plain text, with a line for each step under its season.
 import printf
 import ./direction
+import ./makeup { Makeup }
 import ./scheme { Run, Scheme, Step }
 import ./season
 
-pub fn render(scheme: Scheme) -> Text {
+pub fn render(scheme: Scheme, makeup: Makeup? = none) -> Text {
   names = scheme.lots.map(lot => name_in_step(lot.name))
   var lines = List<Text>()
   var current: (Int, Int)? = none
@@ -15,8 +16,9 @@ pub fn render(scheme: Scheme) -> Text {
       lines.push(lot.season?.label else "Undated")
     }
 
+    label = if makeup?.label_of(id) is some(text) { " [{text}]" } else { "" }
     note = if lot.note.is_empty() { "" } else { "  ({printable(lot.note)})" }
-    lines.push("  {printable(lot.name)} = {describe(names, step)}{note}")
+    lines.push("  {printable(lot.name)}{label} = {describe(names, step)}{note}")
   }
 
   lines.map(line => line + "\n").join("")

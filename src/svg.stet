@@ -4,9 +4,11 @@ import ./direction
 import ./figure { Shape }
 import ./label { Label, Line }
 import ./layout { Layout }
+import ./makeup { Makeup }
 import ./scheme { Scheme }
 
 const style: Html = embed "style.html"
+const makeup_style: Html = embed "makeup_style.html"
 const margin = 24
 const header_height = 84
 const key_spacing = 17
@@ -19,8 +21,12 @@ const key: List<Text> = [
   "A rounded step is in the row of its last season, and counts every generation that it stands for.",
 ]
 
-pub fn render(scheme: Scheme) -> Text {
-  chart = layout.of(scheme)
+const makeup_key: List<Text> = [
+  "The bold line under a name is the lot's generation: S for selfed, F for filial and BC for backcrossed.",
+]
+
+pub fn render(scheme: Scheme, makeup: Makeup? = none) -> Text {
+  chart = layout.of(scheme, makeup)
   title = Line {
     text: "Breeding scheme of {scheme.lots[scheme.lots.size - 1].name}",
     style: :title,
@@ -39,17 +45,19 @@ pub fn render(scheme: Scheme) -> Text {
   }
 
   needed = headings_width + margin + right - left
-  key_lines = key.map(text => Line { text, style: :detail })
+  key_lines =
+    (if makeup is none { key } else { key + makeup_key }).map(text => Line { text, style: :detail })
   width = max(needed, label.widest(key_lines + [title, summary])) + 2 * margin
   key_top = header_height + chart.rows[chart.rows.size - 1].bottom + margin
-  height = key_top + key.size * key_spacing + margin
+  height = key_top + key_lines.size * key_spacing + margin
 
   // The tree is centered in the room that's right of the seasons' headings.
   root_x = (width - needed) / 2 + headings_width + margin - left
+  styles: Html = if makeup is none { style } else { "{style}{makeup_style}" }
   picture: Html = """
     <svg xmlns="http://www.w3.org/2000/svg" width="{width}" height="{height}" viewBox="0 0 {width} {height}">
     <title>{title.text}</title>
-    {style}<rect class="paper" width="{width}" height="{height}"/>
+    {styles}<rect class="paper" width="{width}" height="{height}"/>
     {draw_text(title, margin, 20, "start")}
     {draw_text(summary, margin, 52, "start")}
     <g transform="translate(0 {header_height})">
