@@ -109,7 +109,9 @@ test "with a pipe, any earlier chart or empty file is replaced" (moves: List<Mov
     with scenarios {
   with_tool(() => {
     earlier = helpers.scheme_of_rows(helpers.breed(moves))
-    for contents in ["", if is_text { outline.render(earlier) } else { svg.render(earlier) }] {
+    added = if each(false, true) { makeup.of(earlier) } else { none }
+    chart = if is_text { outline.render(earlier, added) } else { svg.render(earlier, added) }
+    for contents in ["", chart] {
       write_file("chart", contents)
       expect run_command("- F1 --text -o chart", input: book) == CommandResult {}
       expect read_file("chart") == f1_outline
@@ -117,10 +119,12 @@ test "with a pipe, any earlier chart or empty file is replaced" (moves: List<Mov
   })
 }
 
-test "--makeup puts a label after the name that begins a line" with scenarios {
+test "--makeup puts a label after the name that begins a line, and the shares at the end"
+    with scenarios {
   with_tool(() => {
+    shares = "Makeup of F1\n  50.0% Red\n  50.0% Wild\n  Cytoplasm from Wild\n"
     expect run_command("book.csv F1 --text --makeup")
-      == CommandResult { stdout: f1_outline.replace("F1 =", "F1 [F1] =") }
+      == CommandResult { stdout: f1_outline.replace("F1 =", "F1 [F1] =") + shares }
   })
 }
 

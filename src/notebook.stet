@@ -256,7 +256,7 @@ fn link(entries: [Entry], ids: Map<Text, Int>, id: Int) -> Lot {
     :founder
   }
 
-  Lot { name, season, origin, note }
+  Lot { line, name, season, origin, note }
 }
 
 // A parent has to have a row, or a misspelled name would silently cut its history short.

@@ -2,6 +2,7 @@
 import printf
 import ./direction
 import ./makeup { Makeup }
+import ./pedigree { Lot }
 import ./scheme { Run, Scheme, Step }
 import ./season
 
@@ -21,7 +22,18 @@ pub fn render(scheme: Scheme, makeup: Makeup? = none) -> Text {
     lines.push("  {printable(lot.name)}{label} = {describe(names, step)}{note}")
   }
 
+  if makeup is some(added) { lines.append(describe_makeup(added, scheme.lots)) }
   lines.map(line => line + "\n").join("")
+}
+
+fn describe_makeup(makeup: Makeup, lots: [Lot]) -> List<Text> {
+  var lines: List<Text> = ["Makeup of {printable(lots[lots.size - 1].name)}"]
+  for share in makeup.shares {
+    lines.push("  {share.part.percent()} {printable(share.source.name_in(lots))}")
+  }
+
+  lines.push("  Cytoplasm from {printable(lots[makeup.cytoplasm].name)}")
+  lines
 }
 
 fn printable(text: Str) -> Text { direction.fenced(printf.replace_control_chars(text)) }

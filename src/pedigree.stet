@@ -8,7 +8,8 @@ pub type Origin =
   | open(seed: Int)                // The pollen parent isn't known.
   | cross(seed: Int, pollen: Int)  // The two are the same lot if the plants were siblings.
 
-pub data Lot { name: Text, season: Season?, origin: Origin, note: Text = "" }
+// `line` is where the lot's row is in the notebook.
+pub data Lot { line: Int, name: Text, season: Season?, origin: Origin, note: Text = "" }
 
 // The lots are in order of season, and the chosen one is last.
 pub type Pedigree { pub readonly lots: List<Lot> }
