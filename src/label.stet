@@ -11,6 +11,7 @@ pub table Style | font_size: Int | line_height: Int | is_bold: Bool {
   name          | 14             | 18               | true
   generation    | 13             | 18               | true
   count         | 12             | 16               | true
+  share         | 13             | 18               | false
   detail        | 11             | 14               | false
 }
 
@@ -77,11 +78,15 @@ fn detail(text: Str) -> Line { Line { text, style: :detail } }
 
 fn around(take lines: List<Line>) -> Label {
   height = lines.sum(line => line.style.line_height) + 2 * padding_down
+  half_width = half_width_for(lines)
+  Label { lines, half_width, height }
+}
 
+// Half the width of a box that holds these lines, with its padding.
+pub fn half_width_for(lines: [Line]) -> Size {
   // G, O and Q in plain type are 4% wider than their estimate, which adds up in a very long name.
   width = widest(lines)
-  half_width = width.ceil_div(2) + max(padding_across, width.ceil_div(50))
-  Label { lines, half_width, height }
+  width.ceil_div(2) + max(padding_across, width.ceil_div(50))
 }
 
 pub fn widest(lines: [Line]) -> Int {

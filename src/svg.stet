@@ -5,6 +5,7 @@ import ./figure { Shape }
 import ./label { Label, Line }
 import ./layout { Layout }
 import ./makeup { Makeup }
+import ./panel { Panel }
 import ./scheme { Scheme }
 
 const style: Html = embed "style.html"
@@ -23,6 +24,7 @@ const key: List<Text> = [
 
 const makeup_key: List<Text> = [
   "The bold line under a name is the lot's generation: S for selfed, F for filial and BC for backcrossed.",
+  "The shares are expected ones, before selection, and needn't add up to 100% once they're rounded.",
 ]
 
 pub fn render(scheme: Scheme, makeup: Makeup? = none) -> Text {
@@ -47,8 +49,18 @@ pub fn render(scheme: Scheme, makeup: Makeup? = none) -> Text {
   needed = headings_width + margin + right - left
   key_lines =
     (if makeup is none { key } else { key + makeup_key }).map(text => Line { text, style: :detail })
-  width = max(needed, label.widest(key_lines + [title, summary])) + 2 * margin
-  key_top = header_height + chart.rows[chart.rows.size - 1].bottom + margin
+  var width = max(needed, label.widest(key_lines + [title, summary])) + 2 * margin
+  var key_top = header_height + chart.rows[chart.rows.size - 1].bottom + margin
+
+  // The panel takes the key's place below the last row, and moves it down.
+  var shares: Html = ""
+  if makeup is some(added) {
+    content = panel.of(added, scheme.lots)
+    shares = draw_panel(content, key_top)
+    width = max(width, content.width + 2 * margin)
+    key_top += content.height + margin
+  }
+
   height = key_top + key_lines.size * key_spacing + margin
 
   // The tree is centered in the room that's right of the seasons' headings.
@@ -64,7 +76,7 @@ pub fn render(scheme: Scheme, makeup: Makeup? = none) -> Text {
     {draw_rows(chart, width)}<g transform="translate({root_x} 0)">
     {draw_lines(chart)}{draw_figures(chart, scheme)}</g>
     </g>
-    {draw_key(key_lines, key_top)}</svg>
+    {shares}{draw_key(key_lines, key_top)}</svg>
 
     """
   picture.xml()
@@ -88,6 +100,32 @@ fn draw_key(lines: [Line], top: Int) -> List<Html> {
   }
 
   parts
+}
+
+fn draw_panel(content: Panel, top: Int) -> Html {
+  var rows = List<Html>(), y = top + panel.padding + panel.row_height
+  for row in content.rows {
+    rows.push(draw_share(row, y))
+    y += panel.row_height
+  }
+
+  """
+    <g class="makeup"><rect class="panel" x="{margin}" y="{top}" width="{content.width}" height="{content.height}" rx="4"/>
+    {draw_text(content.title, margin + panel.padding, top + panel.padding, "start")}
+    {rows}{draw_text(content.cytoplasm, margin + panel.padding, y + 2, "start")}</g>
+
+    """
+}
+
+fn draw_share(row: panel.ShareRow, top: Int) -> Html {
+  percent = draw_text(row.percent, margin + panel.percent_right, top + 2, "end")
+  name = draw_text(row.name, margin + panel.name_left, top + 2, "start")
+  (x, y) = (margin + panel.bar_left, top + 4)
+  kind = if row.is_unknown { "bar pollen" } else { "bar" }
+  """
+    {percent}<rect class="track" x="{x}" y="{y}" width="{panel.whole_bar_width}" height="12"/><rect class="{kind}" x="{x}" y="{y}" width="{row.bar_width}" height="12"/>{name}
+
+    """
 }
 
 fn draw_rows(chart: Layout, width: Int) -> List<Html> {

@@ -86,3 +86,31 @@ test "a damaged notebook is charted or refused, without a panic" (position: u16,
 
   if found is some(chart) { expect render(chart).ends_with("</svg>\n") }
 }
+
+fn picture_with_makeup(rows: Str) -> Text {
+  chart = helpers.scheme_of(rows, "X")
+  render(chart, makeup.of(chart))
+}
+
+test "the panel has each share and the cytoplasm, and a name can't break it" {
+  picture = picture_with_makeup("A × B\n<b>&\nF,2020,<b>&,A × B\nG,2021,F,A × B\nX,2022,G,?")
+  shares = picture.cut_text(`<g class="makeup">`).1 else panic("the picture has a panel")
+  texts = shares.cut_text("</g>").0.split_text("</text>").filter_map(text => text.cut_last('>').1)
+  expect texts == [
+    "Makeup of X",
+    "37.5%",
+    "A × B",
+    "12.5%",
+    "&lt;b&gt;&amp;",
+    "50.0%",
+    "unknown pollen",
+    "Cytoplasm from &lt;b&gt;&amp;",
+  ]
+}
+
+test "a picture has nothing of the makeup unless it's asked for" {
+  rows = "A\nX,2020,A,self"
+  part = each(">S1<", "Makeup of", ".panel", "F for filial", "expected ones")
+  expect picture_with_makeup(rows).contains(part)
+  expect not picture_of_x(rows).contains(part)
+}
