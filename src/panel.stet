@@ -27,7 +27,11 @@ pub fn of(makeup: Makeup, lots: [Lot]) -> Panel {
     is_unknown: share.source is :unknown_pollen,
   })
 
-  for_rows = name_left - padding + 2 * label.half_width_for(rows.map(row => row.name))
-  width = max(for_rows, 2 * label.half_width_for([title, cytoplasm]))
+  // A line begins at its place, so all the padding that a box would give it is needed on its right.
+  width = max(
+    name_left + 2 * label.half_width_for(rows.map(row => row.name)),
+    padding + 2 * label.half_width_for([title, cytoplasm]),
+  )
+
   Panel { title, rows, cytoplasm, width, height: (rows.size + 2) * row_height + 2 * padding }
 }

@@ -4,6 +4,7 @@ against the notebook. Left and right come only from the coordinates, and the sig
 to give each parent the same role as its side does."""
 import collections
 import csv
+import fractions
 import io
 import itertools
 import os
@@ -27,7 +28,8 @@ SEASON_NAMES = [["spring"], ["Summer"], ["autumn", "fall"], ["WINTER"]]
 HELVETICA = {
     "normal": {
         191: "'", 222: "ijl", 278: " ,.:;/Ift", 333: "-r", 355: '"', 500: "Jcksvxyz", 556: "0123456789?L_abdeghnopqu–",
-        584: "<>×", 611: "FTZ", 667: "&ABEKPSVXY", 722: "CDHNRUw", 750: "♀♂", 778: "GOQ", 833: "Mm", 944: "W",
+        584: "<>×", 611: "FTZ", 667: "&ABEKPSVXY", 722: "CDHNRUw", 750: "♀♂", 778: "GOQ", 833: "Mm", 889: "%",
+        944: "W",
     },
     "bold": {
         238: "'", 278: " ,./Iijl", 333: "-:;ft", 389: "r", 474: '"', 500: "z", 556: "0123456789J_aceksvxy–",
@@ -97,7 +99,7 @@ def area_of(text, shift=0):
     x, y, size = (int(text.get(name)) for name in ("x", "y", "font-size"))
     chars = unicodedata.normalize("NFC", text.text.replace("\N{VARIATION SELECTOR-15}", ""))
     width = size * sum(widths[char] for char in chars) / 1000
-    left = shift + x - width * {"start": 0, "middle": 0.5}[text.get("text-anchor")]
+    left = shift + x - width * {"start": 0, "middle": 0.5, "end": 1}[text.get("text-anchor")]
     return Area(left, y - 0.75 * size, left + width, y + 0.25 * size)
 
 
@@ -113,7 +115,9 @@ def are_apart(areas):
 class Figure:
     def __init__(self, group):
         self.kind, *self.marks = group.get("class").split()
-        self.texts = [text.text for text in group.iter(SVG + "text")]
+        self.texts = [text.text for text in group.iter(SVG + "text") if text.get("class") != "generation"]
+        self.labels = [text.text for text in group.iter(SVG + "text") if text.get("class") == "generation"]
+        self.weights = [text.get("font-weight") for text in group.iter(SVG + "text")]
         self.text_areas = [area_of(text) for text in group.iter(SVG + "text")]
         self.tooltip = group.findtext(SVG + "title")
         self.inputs = []
@@ -247,10 +251,88 @@ def check_nothing_is_covered(picture, rows, tree, figures):
     assert are_apart(areas) and all(is_inside(area, page) for area in areas)
 
 
+def check_labels(outline, figures):
+    """Checks that the picture has the outline's labels, each as the only bold line under its name."""
+    labels = dict(re.findall(r"^  (.*) \[(\w+)\] = ", outline, re.MULTILINE))
+    for figure in figures:
+        label = labels.pop(figure.texts[0], None) if figure.kind == "lot" else None
+        assert figure.labels == ([label] if label else [])
+        if label:
+            assert figure.weights == ["bold", "bold"] + ["normal"] * (len(figure.texts) - 1)
+            assert figure.text_areas[0].bottom < figure.text_areas[1].top
+    assert not labels
+
+
+def shares_of(lots, chosen, notebook):
+    """Returns (name, exact share) for each line of the makeup, in order."""
+    mixes = {"?": {"?": 1}}
+    for name, lot in lots.items():
+        mixes[name] = collections.Counter({} if lot.seed else {name: 1})
+        for parent in [lot.seed, lot.seed if lot.pollen in ("self", "sib") else lot.pollen] if lot.seed else []:
+            mixes[name].update({source: fractions.Fraction(share, 2) for source, share in mixes[parent].items()})
+
+    separator = re.search("[,;\t]", notebook)[0]
+    order = [row["lot"] for row in csv.DictReader(io.StringIO(notebook), delimiter=separator)]
+    mix = mixes[chosen]
+    founders = sorted(((name, mix[name]) for name in order if name in mix), key=lambda each: -each[1])
+    return founders + ([("unknown pollen", mix["?"])] if "?" in mix else [])
+
+
+def percent(share):
+    tenths = int(share * 1000 + fractions.Fraction(1, 2))
+    return "<0.1%" if tenths == 0 else ">99.9%" if tenths == 1000 and share < 1 else f"{tenths / 10}%"
+
+
+def area_of_rect(rect):
+    x, y, width, height = (float(rect.get(name, 0)) for name in ("x", "y", "width", "height"))
+    return Area(x, y, x + width, y + height)
+
+
+def check_panel(lots, chosen, notebook, outline, picture):
+    shares, mother = shares_of(lots, chosen, notebook), chosen
+    while lots[mother].seed:
+        mother = lots[mother].seed
+    lines = [f"Makeup of {chosen}", *(f"{percent(share)} {name}" for name, share in shares), f"Cytoplasm from {mother}"]
+    assert outline.endswith("\n  ".join(lines) + "\n")
+
+    chart, panel = picture.findall(SVG + "g")
+    texts = sorted(panel.findall(SVG + "text"), key=lambda text: (int(text.get("y")), int(text.get("x"))))
+    rows = [list(row) for _, row in itertools.groupby(texts, lambda text: text.get("y"))]
+    assert [" ".join(text.text for text in row) for row in rows] == lines
+
+    frame, *rects = map(area_of_rect, panel.findall(SVG + "rect"))
+    tracks, bars = rects[0::2], rects[1::2]
+    assert len(bars) == len(shares) and len({(track.left, track.right) for track in tracks}) == 1
+    for (_, share), (_, name), track, bar in zip(shares, rows[1:], tracks, bars):
+        assert bar._replace(right=track.right) == track and bar.top < int(name.get("y")) <= bar.bottom
+        assert abs(fractions.Fraction(bar.right - bar.left) / int(track.right - track.left) - share) * 2000 <= 1
+    contents = tracks + [area_of(text) for text in texts]
+    assert are_apart(contents) and all(is_inside(area, frame) for area in contents)
+
+    [_, y] = map(int, re.findall(r"-?\d+", chart.get("transform")))
+    assert frame.top > y + max(area_of_rect(band).bottom for band, _ in chart[:-1])
+    assert is_inside(frame, Area(0, 0, int(picture.get("width")), int(picture.get("height"))))
+    assert are_apart([frame] + [area_of(text) for text in picture.findall(SVG + "text")])
+
+
+def output_of(chosen, notebook, *options):
+    command = [os.environ["PROGRAM"], "-", chosen, *options]
+    return subprocess.run(command, input=notebook.encode(), capture_output=True, check=True).stdout.decode()
+
+
 def check(lots, chosen, notebook):
-    command = [os.environ["PROGRAM"], "-", chosen]
-    run = subprocess.run(command, input=notebook.encode(), capture_output=True, check=True)
-    picture = ElementTree.fromstring(run.stdout)
+    plain, with_makeup = (ElementTree.fromstring(output_of(chosen, notebook, *way)) for way in ([], ["--makeup"]))
+    before, after = check_chart(lots, chosen, plain), check_chart(lots, chosen, with_makeup)
+    assert [(each.kind, each.texts) for each in before] == [(each.kind, each.texts) for each in after]
+    assert len(plain.findall(SVG + "g")) == 1 and not any(figure.labels for figure in before)
+
+    outline = output_of(chosen, notebook, "--makeup", "--text")
+    check_labels(outline, after)
+    check_panel(lots, chosen, notebook, outline, with_makeup)
+
+
+def check_chart(lots, chosen, picture):
+    """Checks all that a picture has with or without --makeup, and returns its figures."""
     check_key(picture)
     *rows, tree = picture.find(SVG + "g")
     figures = read_figures(tree)
@@ -272,11 +354,12 @@ def check(lots, chosen, notebook):
     check_words(lots, chosen, figures)
     check_rows(lots, rows, boxes)
     check_nothing_is_covered(picture, rows, tree, figures)
+    return figures
 
 
 def notebook_in_letter(letter):
-    """Has names of just this letter in a box, a repeat, a run and the title. They're so long that no
-    padding can make up for a letter that has too little room."""
+    """Has names of just this letter in a box, a repeat, a run, the title and the panel. They're so long
+    that no padding can make up for a letter that has too little room."""
     mate, chosen = letter * 200, letter * 300
     lots = {
         mate: Lot(None, "", "", "", ""),
@@ -288,10 +371,19 @@ def notebook_in_letter(letter):
     return lots, chosen, "\n".join(["lot,season,seed parent,pollen parent", *rows])
 
 
+def notebook_of_cross(seed, pollen):
+    lots = {seed: Lot(None, "", "", "", ""), pollen: Lot(None, "", "", "", ""), "X": Lot(0, "2000", seed, pollen, "")}
+    return lots, "X", f"lot,season,seed parent,pollen parent\n{seed}\n{pollen}\nX,2000,{seed},{pollen}"
+
+
 def notebooks():
     for rng in map(random.Random, range(300)):
         lots, chosen = make_notebook(rng)
         yield lots, chosen, written(lots, rng)
+
+    # The longest line in the panel is one of the shares, and not its title.
+    for letter in "GOQWшω":
+        yield notebook_of_cross("0", letter * 400)
 
     # An accent may be typed as part of its letter, or after it.
     letters = set(filter(str.isalpha, WIDTHS["bold"]))
