@@ -9,16 +9,28 @@ line_with_pollen() {
     for (n = 1; n <= 100000; n++) printf \"P%d\nL%d,%d,L%d,%s\n\", n, n, 2000 + n / 100, n - 1, $1
   }" > book.csv
   timeout 60 "$PROGRAM" book.csv L100000 -o chart.svg
+  timeout 60 "$PROGRAM" book.csv L100000 --makeup -o makeup.svg
 }
 
 line_with_pollen '"self"'
 grep -q '>Selfed, 100,000 generations<' chart.svg
+grep -q '>S100000<' makeup.svg
 
 line_with_pollen '"R"'
 grep -q '>Backcrossed, 99,999 generations<' chart.svg
+grep -q '>BC99999F1<' makeup.svg
+grep -q '>&gt;99.9%<.*>R<' makeup.svg
 
 line_with_pollen '"P" n'
 test "$(grep -c 'class="cross"' chart.svg)" = 100000
+test "$(grep -c 'class="bar"' makeup.svg)" = 100001
+
+# Each lot is crossed to its own parent, so there are far too many paths to follow one at a time.
+line_with_pollen '(n == 1 ? "R" : "L" (n - 2))'
+grep -q '>66.7%<.*>L0<' makeup.svg
+
+line_with_pollen '(n % 2 ? "?" : "sib")'
+grep -q '>&gt;99.9%<.*>unknown pollen<' makeup.svg
 
 # Writes 100,000 crosses, each to a new founder from the year that the first awk expression gives.
 # The founder bears the seed if the second is true.
