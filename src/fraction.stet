@@ -5,6 +5,11 @@ import big { Nat }
 // founder from a million crosses ago doesn't make every share a million bits long.
 pub data Fraction { numerator: Nat, halvings: Size }
 
+// How many units this is, if the whole is 2 to the power `scale` of them.
+pub spec fn Fraction.units(self, scale: Int) -> Int {
+  @numerator.value() * big.power(2, scale - @halvings)
+}
+
 pub fn Fraction.zero() -> Fraction { Fraction { numerator: Nat.zero(), halvings: 0 } }
 
 pub fn Fraction.whole() -> Fraction { Fraction { numerator: Nat.from_u64(1), halvings: 0 } }
@@ -16,6 +21,9 @@ pub fn Fraction.half(take self) -> Fraction {
 }
 
 pub fn Fraction.plus(self, other: Fraction) -> Fraction {
+  claim result.halvings == max(@halvings, other.halvings)
+  claim result.numerator.value() == @units(result.halvings) + other.units(result.halvings)
+
   halvings = max(@halvings, other.halvings)
   Fraction { numerator: @numerator_at(halvings).add(other.numerator_at(halvings)), halvings }
 }
@@ -36,6 +44,10 @@ fn Fraction.highest_bit(self) -> Int { @numerator.bit_length() - @halvings }
 
 // In tenths of a percent, with halves rounded up.
 pub fn Fraction.thousandths(self) -> Int {
+  claim (2 * result - 1) * big.power(2, @halvings)
+    <= 2000 * @numerator.value()
+    < (2 * result + 1) * big.power(2, @halvings)
+
   doubled = @numerator.mul(Nat.from_u64(2000)).shr(@halvings).to_u64()
     else panic("a share is no more than the whole")
   (Int(doubled) + 1) / 2

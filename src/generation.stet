@@ -1,5 +1,5 @@
 // Works out each lot's generation, such as S2, F3 or BC2F1, from the whole history.
-import ./pedigree { Lot }
+import ./pedigree { Lot, Origin }
 import ./scheme { Scheme }
 
 // `count` is the number after the S or the F. `recurrent` is the lot that the parent counts as.
@@ -18,14 +18,62 @@ pub fn Generation.label(self) -> Text? {
   }
 }
 
+// Whether `later` is the same label as `earlier`, but for one more after its S or its F.
+spec fn is_one_on(later: Generation, earlier: Generation) -> Bool {
+  match earlier {
+    :unlabeled => later is :selfed(1)
+    :selfed(count) => later is :selfed(next) and next == count + 1
+    :filial(count) => later is :filial(next) and next == count + 1
+    :backcrossed(parent, times, count) => later is :backcrossed(same, as_many, next)
+      and same == parent
+      and as_many == times
+      and next == count + 1
+  }
+}
+
+// Whether a label can follow from the labels of the lot's own parents. So it skips no generation,
+// and nothing is carried past a lot that has none.
+spec fn counts_on(generations: [Generation], id: Int, origin: Origin) -> Bool {
+  own = generations[id]
+  origin.has_parents_before(id) and match origin {
+    :founder | :open(_) => own is :unlabeled
+    :selfed(parent) => is_one_on(own, generations[parent])
+    :cross(seed, pollen) if seed == pollen => if generations[seed] is :unlabeled | :selfed(_) {
+      own == generations[seed]
+    } else {
+      is_one_on(own, generations[seed])
+    }
+    :cross(seed, pollen) => match own {
+      :unlabeled | :selfed(_) => false
+      :filial(count) => count == 1
+        or (count == 2 and generations[seed] is :filial(1) and generations[pollen] is :filial(1))
+      :backcrossed(parent, times, count) => count == 1
+        and (times == times_back(generations[seed], parent) + 1
+          or times == times_back(generations[pollen], parent) + 1)
+    }
+  }
+}
+
+spec fn times_back(generation: Generation, parent: Int) -> Int {
+  if generation is :backcrossed(recurrent, times, _) and recurrent == parent { times } else { 0 }
+}
+
+pub spec fn count_every_generation(generations: [Generation], lots: [Lot]) -> Bool {
+  generations.size == lots.size and every id, lot in lots { counts_on(generations, id, lot.origin) }
+}
+
 // Returns a generation for each of the scheme's lots, folded or not.
 pub fn of_each(scheme: Scheme) -> List<Generation> {
+  claim count_every_generation(result, scheme.lots)
+
   lots = scheme.lots
   charted = scheme.recurrent_parents()
 
   // A lot's head is the one that's reached by following it back past selfing and sibling crosses.
   var generations = List<Generation>(), heads = List<Int>()
   for id, lot in lots {
+    invariant count_every_generation(generations, lots[..id])
+
     (generation, head): (Generation, Int) = match lot.origin {
       :founder | :open(_) => (:unlabeled, id)
       :selfed(parent) => (generations[parent].after_selfing(), heads[parent])

@@ -24,7 +24,8 @@ pub spec fn is_named(names: [Text], id: Int, name: Str) -> Bool {
 
 // Whether a lot says what its entry does. `names` are those of the list that its parents are in.
 pub spec fn agrees_with(lot: Lot, names: [Text], entry: Entry) -> Bool {
-  if lot.name != entry.name or lot.season != entry.season or lot.note != entry.note { return false }
+  if lot.line != entry.line or lot.name != entry.name { return false }
+  if lot.season != entry.season or lot.note != entry.note { return false }
   named = entry.parents else return lot.origin is :founder
   match (lot.origin, named.pollen) {
     (:open(seed), :unknown) | (:selfed(seed), :own) => is_named(names, seed, named.seed)

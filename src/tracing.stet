@@ -11,7 +11,8 @@ spec fn is_row_of(lot: Lot, lots: [Lot], row: Row, header: Row) -> Bool {
   names = lots.map(each => each.name)
   seed_cell = row.under("seed parent", header)
   pollen_cell = row.under("pollen parent", header)
-  lot.name == row.under("lot", header)
+  lot.line == row.line
+    and lot.name == row.under("lot", header)
     and (lot.season?.label else "") == row.under("season", header)
     and match lot.origin {
       :founder => entry.is_unknown(seed_cell) and entry.is_unknown(pollen_cell)

@@ -99,7 +99,8 @@ spec fn are_copies(lots: [Lot], sources: [Int], originals: [Lot], new_ids: [Int]
 }
 
 spec fn is_copy(lot: Lot, original: Lot, new_ids: [Int]) -> Bool {
-  lot.name == original.name
+  lot.line == original.line
+    and lot.name == original.name
     and lot.season == original.season
     and lot.note == original.note
     and original.origin.has_parents_before(new_ids.size)
