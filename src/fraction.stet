@@ -7,6 +7,8 @@ pub data Fraction { numerator: Nat, halvings: Size }
 
 // How many units this is, if the whole is 2 to the power `scale` of them.
 pub spec fn Fraction.units(self, scale: Int) -> Int {
+  claim result >= 0 and (result == 0) == (@numerator.value() == 0)
+
   @numerator.value() * big.power(2, scale - @halvings)
 }
 
@@ -17,12 +19,22 @@ pub fn Fraction.whole() -> Fraction { Fraction { numerator: Nat.from_u64(1), hal
 pub fn Fraction.is_zero(self) -> Bool { @numerator.is_zero() }
 
 pub fn Fraction.half(take self) -> Fraction {
+  claim result.halvings == @halvings + 1
+  claim every scale: Int {
+    if scale >= result.halvings { 2 * result.units(scale) == @units(scale) }
+  }
+
   Fraction { numerator: take @numerator, halvings: @halvings + 1 }
 }
 
 pub fn Fraction.plus(self, other: Fraction) -> Fraction {
   claim result.halvings == max(@halvings, other.halvings)
-  claim result.numerator.value() == @units(result.halvings) + other.units(result.halvings)
+  claim every scale: Int {
+    if scale >= result.halvings { result.units(scale) == @units(scale) + other.units(scale) }
+  } by {
+    big.exponents_add(2, result.halvings - @halvings, scale - result.halvings)
+    big.exponents_add(2, result.halvings - other.halvings, scale - result.halvings)
+  }
 
   halvings = max(@halvings, other.halvings)
   Fraction { numerator: @numerator_at(halvings).add(other.numerator_at(halvings)), halvings }

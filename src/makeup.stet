@@ -3,9 +3,7 @@ import ./fraction { Fraction }
 import ./generation { Generation }
 import ./pedigree { Lot }
 import ./scheme { Scheme }
-import ./shares
-
-pub type Source = founder(Int) | unknown_pollen
+import ./shares { Source }
 
 pub data Share { source: Source, part: Fraction }
 
@@ -25,8 +23,8 @@ pub fn of(scheme: Scheme) -> Makeup {
 
 pub fn Makeup.label_of(self, id: Int) -> Text? { @generations[id].label() }
 
-pub fn Source.name_in(self, lots: [Lot]) -> Text {
-  match self {
+pub fn Share.name_in(self, lots: [Lot]) -> Text {
+  match @source {
     :founder(id) => lots[id].name
     :unknown_pollen => "unknown pollen"
   }

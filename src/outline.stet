@@ -29,7 +29,7 @@ pub fn render(scheme: Scheme, makeup: Makeup? = none) -> Text {
 fn describe_makeup(makeup: Makeup, lots: [Lot]) -> List<Text> {
   var lines: List<Text> = ["Makeup of {printable(lots[lots.size - 1].name)}"]
   for share in makeup.shares {
-    lines.push("  {share.part.percent()} {printable(share.source.name_in(lots))}")
+    lines.push("  {share.part.percent()} {printable(share.name_in(lots))}")
   }
 
   lines.push("  Cytoplasm from {printable(lots[makeup.cytoplasm].name)}")

@@ -23,7 +23,7 @@ pub fn of(makeup: Makeup, lots: [Lot]) -> Panel {
   rows = makeup.shares.map(share => ShareRow {
     percent: Line { text: share.part.percent(), style: :share },
     bar_width: F64(share.part.thousandths() * whole_bar_width) / 1000.0,
-    name: Line { text: share.source.name_in(lots), style: :share },
+    name: Line { text: share.name_in(lots), style: :share },
     is_unknown: share.source is :unknown_pollen,
   })
 
