@@ -1,9 +1,10 @@
 // All that --makeup adds to a chart.
+import big
 import ./fraction { Fraction }
 import ./generation { Generation }
 import ./pedigree { Lot }
 import ./scheme { Scheme }
-import ./shares { Source }
+import ./shares { Shares, Source }
 
 pub data Share { source: Source, part: Fraction }
 
@@ -13,11 +14,50 @@ pub data Makeup {
   cytoplasm: Int,                 // The founder that it's from.
 }
 
+// Whether each share is its source's exactly, and no founder before `end` lacks one.
+spec fn are_exact_before(end: Int, listed: [Share], lots: [Lot]) -> Bool {
+  (every share in listed {
+    shares.is_share_of(share.source, share.part, lots) and share.part.units(lots.size) > 0
+  })
+    and every id, lot in lots {
+      if id < end and lot.origin is :founder {
+        any share in listed { share.source == :founder(id) }
+      }
+    }
+}
+
+spec fn lists_any_unknown_pollen(listed: [Share], lots: [Lot]) -> Bool {
+  shares.units_from(:unknown_pollen, lots, lots.size - 1, lots.size) == 0
+    or any share in listed { share.source is :unknown_pollen }
+}
+
+spec fn total_units(listed: [Share], scale: Int) -> Int {
+  listed.sum(share => share.part.units(scale))
+}
+
+// Whether the founder is reached from the lot by following seed parents only.
+spec fn gave_cytoplasm(founder: Int, id: Int, lots: [Lot]) -> Bool {
+  decreases max(id, 0)
+
+  lot = lots.get(id) else return false
+  match lot.origin {
+    :founder => id == founder
+    :selfed(seed) | :open(seed) | :cross(seed, _) =>
+      0 <= seed < id and gave_cytoplasm(founder, seed, lots)
+  }
+}
+
 pub fn of(scheme: Scheme) -> Makeup {
+  claim generation.count_every_generation(result.generations, scheme.lots)
+  claim are_exact_before(scheme.lots.size, result.shares, scheme.lots)
+  claim lists_any_unknown_pollen(result.shares, scheme.lots)
+  claim total_units(result.shares, scheme.lots.size) == big.power(2, scheme.lots.size)
+  claim gave_cytoplasm(result.cytoplasm, scheme.lots.size - 1, scheme.lots)
+
   Makeup {
     generations: generation.of_each(scheme),
     shares: listed_shares(scheme),
-    cytoplasm: first_seed_parent(scheme.lots, scheme.lots.size - 1),
+    cytoplasm: cytoplasm_source(scheme),
   }
 }
 
@@ -31,18 +71,17 @@ pub fn Share.name_in(self, lots: [Lot]) -> Text {
 }
 
 fn listed_shares(scheme: Scheme) -> List<Share> {
-  exact = shares.of(scheme)
-  var founders = List<Int>()
-  for id, lot in scheme.lots {
-    if lot.origin is :founder { founders.push(id) }
-  }
+  claim are_exact_before(scheme.lots.size, result, scheme.lots)
+  claim lists_any_unknown_pollen(result, scheme.lots)
+  claim total_units(result, scheme.lots.size) == big.power(2, scheme.lots.size)
 
-  founders.sort_with((a, b) => {
-    order = exact.by_lot[a].compare(exact.by_lot[b])
-    order > 0 or (order == 0 and scheme.lots[a].line < scheme.lots[b].line)
+  exact = shares.of(scheme)
+  var listed = founders_shares(exact, scheme.lots)
+  listed.sort_with((a, b) => {
+    order = a.part.compare(b.part)
+    order > 0 or (order == 0 and a.line_in(scheme.lots) < b.line_in(scheme.lots))
   })
 
-  var listed = founders.map(id => Share { source: :founder(id), part: exact.by_lot[id] })
   if not exact.unknown_pollen.is_zero() {
     listed.push(Share { source: :unknown_pollen, part: exact.unknown_pollen })
   }
@@ -50,9 +89,42 @@ fn listed_shares(scheme: Scheme) -> List<Share> {
   listed
 }
 
-// The founder that's reached by following seed parents only.
-fn first_seed_parent(lots: [Lot], id: Int) -> Int {
-  var at = id
-  while lots[at].origin is :selfed(seed) | :open(seed) | :cross(seed, _) { at = seed }
+fn founders_shares(exact: Shares, lots: [Lot]) -> List<Share> {
+  proved require exact.are_exact_for(lots)
+  claim are_exact_before(lots.size, result, lots)
+  claim total_units(result, lots.size) == exact.by_lot.sum(part => part.units(lots.size))
+
+  var listed = List<Share>()
+  for id, lot in lots {
+    invariant are_exact_before(id, listed, lots)
+    invariant total_units(listed, lots.size)
+      == exact.by_lot[..id].sum(part => part.units(lots.size))
+
+    if lot.origin is :founder {
+      listed.push(Share { source: :founder(id), part: exact.by_lot[id] })
+    }
+  }
+
+  listed
+}
+
+fn Share.line_in(self, lots: [Lot]) -> Int {
+  :founder(id) = @source else panic("only founders are sorted")
+  lots[id].line
+}
+
+fn cytoplasm_source(scheme: Scheme) -> Int {
+  claim gave_cytoplasm(result, scheme.lots.size - 1, scheme.lots)
+
+  var at = scheme.lots.size - 1
+  while scheme.lots[at].origin is :selfed(seed) | :open(seed) | :cross(seed, _) {
+    invariant every founder: Int {
+      gave_cytoplasm(founder, at, scheme.lots)
+        == gave_cytoplasm(founder, scheme.lots.size - 1, scheme.lots)
+    }
+
+    at = seed
+  }
+
   at
 }
