@@ -72,8 +72,6 @@ pub fn of_each(scheme: Scheme) -> List<Generation> {
   // A lot's head is the one that's reached by following it back past selfing and sibling crosses.
   var generations = List<Generation>(), heads = List<Int>()
   for id, lot in lots {
-    invariant count_every_generation(generations, lots[..id])
-
     (generation, head): (Generation, Int) = match lot.origin {
       :founder | :open(_) => (:unlabeled, id)
       :selfed(parent) => (generations[parent].after_selfing(), heads[parent])

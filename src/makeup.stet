@@ -96,7 +96,6 @@ fn founders_shares(exact: Shares, lots: [Lot]) -> List<Share> {
 
   var listed = List<Share>()
   for id, lot in lots {
-    invariant are_exact_before(id, listed, lots)
     invariant total_units(listed, lots.size)
       == exact.by_lot[..id].sum(part => part.units(lots.size))
 

@@ -65,6 +65,8 @@ pub fn of(scheme: Scheme) -> Shares {
   for id, lot in reverse scheme.lots {
     invariant has_reached(shares, scheme.lots, id)
       and shares.is_halved_at_most(scheme.lots.size - id)
+
+    // Handing a share back neither gains nor loses anything from any source.
     invariant every source: Source? { shares.keeps_worth(source, scheme.lots) }
 
     spec before = shares

@@ -115,6 +115,8 @@ proof fn value_is_inherited(source: Source?, lots: [Lot], id: Int) {
 
   one = source else return
   if lots[id].origin is :open(seed) | :cross(seed, _) { units_double(one, lots, seed, lots.size) }
+
+  // The pollen parent gives half in the same way.
   if lots[id].origin is :cross(_, pollen) { units_double(one, lots, pollen, lots.size) }
 }
 
