@@ -6,6 +6,7 @@ a row for each season. Runs of selfing and of backcrossing are folded into count
     stet build
     tmp/main examples/tomatoes.csv "Amber Dwarf" -o chart.svg
     tmp/main examples/tomatoes.csv 22-02 --text
+    tmp/main examples/tomatoes.csv "Amber Dwarf" --makeup -o chart.svg
 
 Without `-o` it prints, and a notebook named `-` is standard input. `--text` gives an outline:
 
@@ -55,9 +56,38 @@ Two things are refused with their line, and aren't repaired:
 - A lot that's used more than once is drawn in full once, and is repeated in a dashed box of the same
   color. Repeats and undated founders stand beside the step that uses them.
 
+## Generations and makeup
+`--makeup` draws and folds the same lots, and gives each its generation. In the outline that follows
+the name, as in `20-03 [BC3F1] = …`. In the picture it's the bold, colored line under the name.
+
+| Label | What it's for |
+|-|-|
+| none | A founder, or a lot from unknown pollen. |
+| `S1`, `S2` | Each selfing from there. A sibling cross there changes nothing. |
+| `F1`, `F2` | An ordinary cross, and each selfing or sibling cross after it. A cross of two `F1` lots with the same two parents is a sibling cross. |
+| `BC1F1`, `BC1F2`, `BC2F1` | A backcross, each selfing or sibling cross after it, and the next backcross to the same parent. |
+
+Labels find more backcrosses than the chart folds. They look back past sibling crosses, and count a
+founder's seed that was renewed by selfing or sibling crosses as that founder. NOTES.md has the rules.
+
+After the last season comes what your lot is made of, which in the picture is a panel with bars:
+
+    Makeup of Amber Dwarf
+      25.0% Sungold
+      25.0% Dwarf Stone
+      23.4% Brandywine
+      1.6% Wild currant
+      25.0% unknown pollen
+      Cytoplasm from Brandywine
+
+These shares are expected ones, before selection: a cross gets half from each parent, whichever plants
+you kept. Each is worked out exactly and then rounded by itself, so the printed figures needn't add up
+to 100. `<0.1%` is a share that would round to nothing, and `>99.9%` one that's just short of the whole.
+The cytoplasm is from the founder that's reached by following seed parents only.
+
 ## What's proved and what's tested
 **Proved,** for every notebook that gets a chart. The proofs begin once the file has been split into
-headings and cells, and end at the layout, before it's written as SVG or as an outline.
+headings and cells, and end at the layout and the makeup, before they're written as SVG or as text.
 - The history has your lot and each of its ancestors once, and no other lot. Each has the parents
   that its row gives under `seed parent` and `pollen parent`, in those roles.
 - A lot is only selfed if its pollen cell says `self` or names its seed parent again. A lot from
@@ -73,6 +103,13 @@ headings and cells, and end at the layout, before it's written as SVG or as an o
 - The code that draws a parent's line is only ever given ♀ for the left and ♂ for the right.
 - No chart is printed or saved if two rows have one name, a parent has no row or a later season, a
   lot is its own ancestor, or a year has both named and numbered seasons.
+- Before rounding, each share is exactly what the halving gives, and they add up to exactly the whole.
+  Every founder in the history has one, and unknown pollen has its own if there's any.
+- A share's tenths of a percent are rounded from its exact value, halves up.
+- The cytoplasm is from the founder that's reached by following seed parents only.
+- Every lot's label follows from its own parents' labels, folded or not. A selfing adds exactly one, and
+  so does a `sib` cross after an `F` or `BC` label. A backcross's number is 1, or one more than a
+  parent's. A lot from unknown pollen has no label, so no count goes on across it.
 
 The proofs rely on Stet's libraries, and cover only the runs that don't crash. They use the program's
 own ideas of which names are the same and which seasons are later, and those are only tested.
@@ -88,13 +125,17 @@ own `>` and `>>` aren't checked.
   leaves the earlier chart as it was.
 - Which crosses count as backcrosses, that runs are folded as far as they can be, and the outline's
   words. These are compared with a slow model on generated notebooks.
+- Whether a cross of two lots is labeled as an ordinary cross, a sibling cross or a backcross, and when
+  a backcross's number rises. These are compared with a slow model too.
+- The order of the shares, and how labels and percentages are written, including `<0.1%` and `>99.9%`.
 - That lots are in their seasons' rows and below their parents, and that nothing overlaps.
-- That a name in Latin, Greek or Cyrillic letters stays inside its box. Text widths are estimates.
-  They're tested for each such letter that Liberation Sans or DejaVu has, against those fonts' widths.
-  Other fonts, other scripts and emoji aren't measured.
+- That a name in Latin, Greek or Cyrillic letters stays inside its box and the makeup's panel. Text
+  widths are estimates. They're tested for each such letter that Liberation Sans or DejaVu has, against
+  those fonts' widths. Other fonts, other scripts and emoji aren't measured.
 - That the outline shows which parent bore the seed when lots are named after their crosses, so long
   as a name's own brackets pair up.
 - That names written from right to left keep their places in the outline.
 - The SVG itself, including its labels, counts, signs and key. A script follows the lines of 300
   charts, and checks them against their notebooks. Those have sibling crosses, unknown pollen, every
-  kind of season, notes and long names.
+  kind of season, notes and long names. It reads each again with `--makeup`, and checks the
+  generations' places, the panel's words and bars, and that the panel covers nothing.
