@@ -1,13 +1,15 @@
 # Notes
 
 ## Open questions about the spec
-- **Should other crosses of close relatives count as sibling crosses?** Only `sib` and two `F1` lots
-  with the very same parents do. So each of these is labeled `F1`: a cross of two `BC1F1` or two `F2`
-  sister lots, of two selfed lots of one founder, or of `Waltham × A` with `Waltham-16 × A`.
+- **Should `--short` fold a year of unknown pollen?** Such a row names a seed parent and no other lot,
+  but in a selfing or inbred step it would be read as a selfing, against rule 4. So it's drawn as a
+  cross with unknown pollen, and the generations on each side of it are folded separately. Folding it
+  would need a third count on the step.
 
 ## Rules that must always hold
 1. The parent that bore the seed is on the left of every cross.
-2. A folded run says exactly how many generations it stands for.
+2. A folded run says exactly how many generations it stands for. An inbred step also says exactly how
+   many of them were sibling crosses, and all the rest were selfings.
 3. A lot that's used anywhere else in the chart is never hidden in a run.
 4. Pollen that I don't know is never shown as selfing.
 5. Every ancestor of my lot is drawn or counted in a run, and no other lot is.
@@ -19,6 +21,7 @@
 10. Before rounding, my lot's shares add up to exactly the whole. Every founder in its history has one,
     and unknown pollen's share never goes to a founder.
 11. A label counts every generation, folded or not, and never counts on across unknown pollen.
+12. With `--makeup`, `--short` changes no lot's label, no share and no cytoplasm.
 
 ## Other rules
 - A lot that's named as both parents is selfed. A breeder writes `sib` for two plants of that lot.
@@ -50,7 +53,8 @@
 - A founder, or a lot from unknown pollen, has no label. Selfing from there gives `S1`, `S2` and so on,
   and a sibling cross there keeps its seed parent's label, or lack of one.
 - An ordinary cross is `F1`, and each later selfing or sibling cross adds one. For labels, a cross of
-  two `F1` lots that have the same two parents, either way round, is a sibling cross.
+  two `F1` lots that have the same two parents, either way round, is a sibling cross. No other cross of
+  close relatives is.
 - A backcross is `BC1F1`, and selfing or sibling crosses go on to `BC1F2`. The first number rises if the
   lot that's crossed back has a `BC` label for that same parent, whichever bears the seed. A backcross
   to another parent starts again at 1.
@@ -70,3 +74,17 @@
 - In the picture, a label has its own line under the name, only where its lot is drawn in full, and
   doesn't look like a note. The makeup is in a panel below the last row that covers nothing, with a bar
   in proportion to each share.
+- With `--short`, each unbroken line of selfings and `sib` crosses is one step, and only its last lot
+  is drawn. A line is split at a lot that's used elsewhere in the chart. Unknown pollen breaks it, and
+  so does any cross of two lots, even of two `F1` sisters.
+- Such a line, or each part of one that's split, is a selfing step if it has no sibling cross, and a
+  cross if it's just one sibling cross. Otherwise it's an inbred step.
+- `--short` doesn't change which crosses are backcrosses, or how those fold. So the chart doesn't look
+  back past a sibling cross for a backcross, even if it's inside an inbred step.
+- In the outline, an inbred step reads `A inbred for 4 generations, 3 by sibling cross, through B, C, D`,
+  or `all by sibling cross` if the counts are equal. Brackets, labels and the last lot's note go where
+  they do for a selfing step.
+- In the picture, an inbred step is rounded, has a color of its own, and is straight below the lot that
+  it starts from, with no ×. It reads `Inbred, 4 generations`, and under that `3 by sibling cross` or
+  `all by sibling cross`. Its row, seasons and tooltip are as for a selfing step. Its last lot's box
+  doesn't also say "sibling cross".
