@@ -2,9 +2,9 @@ import ./scheme { Scheme }
 import ./tracing
 
 // `rows` are a notebook's, without its header.
-pub fn scheme_of(rows: Str, name: Str) -> Scheme {
+pub fn scheme_of(rows: Str, name: Str, is_short: Bool = false) -> Scheme {
   text = "lot,season,seed parent,pollen parent,note\n{rows}"
-  tracing.scheme_of(text, name) else panic("a test names one of its lots")
+  tracing.scheme_of(text, name, is_short) else panic("a test names one of its lots")
 }
 
 // What a made-up breeder does next, mostly with the newest lot so that runs are common.
@@ -85,7 +85,9 @@ pub fn inbreed(matings: [Mating]) -> List<Row> {
 pub fn number_of(name: Str) -> Int { name[1..].to_int() else panic("lot n is named Ln") }
 
 // Charts the last row's lot.
-pub fn scheme_of_rows(rows: [Row]) -> Scheme { scheme_of(text_of(rows), "L{rows.size - 1}") }
+pub fn scheme_of_rows(rows: [Row], is_short: Bool = false) -> Scheme {
+  scheme_of(text_of(rows), "L{rows.size - 1}", is_short)
+}
 
 pub fn text_of(rows: [Row]) -> Text {
   text_with_names(rows, List.filled_by(rows.size, id => "L{id}"))

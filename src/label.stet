@@ -58,6 +58,10 @@ fn lines_of_run(run: Run, scheme: Scheme) -> List<Line> {
   count = run.generations().with_noun("generation", "generations")
   var lines: List<Line> = match run.method {
     :selfing => [Line { text: "Selfed, {count}", style: :count }]
+    :inbreeding => [
+      Line { text: "Inbred, {count}", style: :count },
+      detail(run.sibling_crosses_text()),
+    ]
     :backcross(recurrent, _) => [
       Line { text: "Backcrossed, {count}", style: :count },
       detail("to {scheme.lots[recurrent].name}"),

@@ -70,13 +70,16 @@ fn describe_run(names: [Text], run: Run) -> Text {
   start = names[run.start]
   action = match run.method {
     :selfing => "{start} selfed"
+    :inbreeding => "{start} inbred"
     :backcross(recurrent, :seed) =>
       "{names[recurrent]} × {start}, backcrossed to {names[recurrent]}"
     :backcross(recurrent, :pollen) =>
       "{start} × {names[recurrent]}, backcrossed to {names[recurrent]}"
   }
 
+  count = run.generations().with_noun("generation", "generations")
+  siblings = if run.method is :inbreeding { ", {run.sibling_crosses_text()}" } else { "" }
   hidden = run.made[1..].reversed().map(id => names[id]).join(", ")
   through = if hidden.is_empty() { "" } else { ", through {hidden}" }
-  "{action} for {run.generations().with_noun("generation", "generations")}{through}"
+  "{action} for {count}{siblings}{through}"
 }

@@ -17,19 +17,20 @@ fn goes_back_to(rows: [Row], line: Int, mate: Int) -> Bool {
   line != mate and (is_child(rows[line], mate) or is_child(rows[first], mate))
 }
 
-fn kind_of(rows: [Row], row: Row) -> Text {
+fn kind_of(rows: [Row], row: Row, is_short: Bool) -> Text {
   (some(seed), some(pollen)) = (row.seed, row.pollen) else return ""
-  if is_selfed(row) { return "selfed" }
+  if is_selfed(row) or (is_short and row.is_sib) { return "carried" }
   if goes_back_to(rows, seed, pollen) { return "pollen L{pollen}" }
   if goes_back_to(rows, pollen, seed) { "seed L{seed}" } else { "" }
 }
 
 // Begins with a step for each ancestor, and merges two steps into one until no more can be merged.
-fn model_steps(rows: [Row]) -> List<ModelStep> {
+fn model_steps(rows: [Row], is_short: Bool) -> List<ModelStep> {
   var steps = List<ModelStep>()
   for lot, row in reverse rows {
     if steps.is_empty() or steps.any(step => is_child(rows[step.lot], lot)) {
-      steps.push(ModelStep { lot, seed: row.seed, pollen: row.pollen, kind: kind_of(rows, row) })
+      kind = kind_of(rows, row, is_short)
+      steps.push(ModelStep { lot, seed: row.seed, pollen: row.pollen, kind })
     }
   }
 
@@ -77,16 +78,27 @@ table Naming    | pattern: Str | looks_like_cross: Bool {
 fn model_description(rows: [Row], names: [Text], step: ModelStep) -> Text {
   seed = names[step.seed else return "founder"]
   pollen = names[step.pollen else return "{seed} × unknown pollen"]
-  if rows[step.lot].is_sib { return "{seed} × its sibling" }
+  if rows[step.lot].is_sib and step.through.is_empty() { return "{seed} × its sibling" }
+  made = step.through + [step.lot]
+  sibs = made.filter(lot => rows[lot].is_sib)
+  by_sibs = if sibs.is_empty() {
+    ""
+  } else if sibs == made {
+    ", all by sibling cross"
+  } else {
+    ", {sibs.size} by sibling cross"
+  }
+
   count = if step.through.is_empty() {
     "1 generation"
   } else {
-    "{step.through.size + 1} generations, through {step.through.map(lot => names[lot]).join(", ")}"
+    "{made.size} generations{by_sibs}, through {step.through.map(lot => names[lot]).join(", ")}"
   }
 
   match step.kind.cut(' ').0 {
     "" => "{seed} × {pollen}"
-    "selfed" => "{seed} selfed for {count}"
+    "carried" if sibs.is_empty() => "{seed} selfed for {count}"
+    "carried" => "{seed} inbred for {count}"
     "seed" => "{seed} × {pollen}, backcrossed to {seed} for {count}"
     else => "{seed} × {pollen}, backcrossed to {pollen} for {count}"
   }
@@ -96,7 +108,7 @@ test "the outline has the model's steps, each under its season" (
   moves: List<Move>,
   namings: List<Naming>,
 ) {
-  rows = helpers.breed(moves)
+  (rows, is_short) = (helpers.breed(moves), each(false, true))
   var names = List<Text>(), names_in_steps = List<Text>()
   for id in 0..rows.size {
     naming: Naming = if namings.is_empty() { :plain } else { namings[id % namings.size] }
@@ -105,14 +117,14 @@ test "the outline has the model's steps, each under its season" (
     names_in_steps.push(if naming.looks_like_cross { "({name})" } else { name })
   }
 
-  expected = model_steps(rows).map(step => {
+  expected = model_steps(rows, is_short).map(step => {
     heading = if rows[step.lot].year is some(year) { "{year}" } else { "Undated" }
     "{heading}: {names[step.lot]} = {model_description(rows, names_in_steps, step)}"
   })
 
   var found = List<Text>(), heading = ""
-  text = render(helpers.scheme_of(helpers.text_with_names(rows, names), names[rows.size - 1]))
-  for line in text.lines() {
+  chart = helpers.scheme_of(helpers.text_with_names(rows, names), names[rows.size - 1], is_short)
+  for line in render(chart).lines() {
     if line.strip_prefix("  ") is some(step) {
       found.push("{heading}: {step.cut_text("  (").0}")
     } else {

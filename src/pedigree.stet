@@ -48,6 +48,8 @@ pub fn Origin.has_parent(self, id: Int) -> Bool {
   }
 }
 
+pub fn Origin.is_sibling_cross(self) -> Bool { self is :cross(seed, pollen) and seed == pollen }
+
 // The known parents, with the one that bore the seed first.
 pub fn Origin.parents(self) -> List<Int> {
   match self {

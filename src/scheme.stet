@@ -8,10 +8,13 @@ pub type Role = seed | pollen
 
 // What's done to a line in each generation of a run. The recurrent parent's role is part of it,
 // because one step can't show the seed parent on the left for crosses made in both directions.
-pub type Method = selfing | backcross(recurrent: Int, role: Role)
+pub type Method =
+  | selfing
+  | inbreeding  // Each generation is a selfing or a sibling cross.
+  | backcross(recurrent: Int, role: Role)
 
 // `made` has a lot for each generation, newest first. Only that first one is shown.
-pub data Run { method: Method, start: Int, made: List<Int> }
+pub data Run { method: Method, start: Int, made: List<Int>, sibling_crosses: Int }
 
 // How a lot that's shown was made.
 pub type Step = founder | open(seed: Int) | cross(seed: Int, pollen: Int) | run(Run)
@@ -66,6 +69,12 @@ data Link { method: Method, previous: Int }
 
 pub fn Run.generations(self) -> Int { @made.size }
 
+// The count of sibling crosses, in the words that both the outline and the picture use.
+pub fn Run.sibling_crosses_text(self) -> Text {
+  count = if @sibling_crosses == @generations() { "all" } else { @sibling_crosses.with_commas() }
+  "{count} by sibling cross"
+}
+
 pub fn Scheme.step_of(self, id: Int) -> Step { @steps[id] else panic("no step names a hidden lot") }
 
 pub fn Scheme.run_of(self, id: Int) -> Run {
@@ -104,14 +113,15 @@ pub fn Scheme.ranks(self) -> List<Rank> {
   ranks
 }
 
-// The parents that a step is drawn with. A run's are those of its first generation.
+// The parents that a step is drawn with. A run's are those of its first generation, but an inbred
+// run is drawn from its start alone, even if it begins with a sibling cross.
 pub fn Step.origin(self) -> Origin {
   match self {
     :founder => :founder
     :open(seed) => :open(seed)
     :cross(seed, pollen) => :cross(seed, pollen)
     :run(run) => match run.method {
-      :selfing => :selfed(run.start)
+      :selfing | :inbreeding => :selfed(run.start)
       :backcross(recurrent, :seed) => :cross(recurrent, run.start)
       :backcross(recurrent, :pollen) => :cross(run.start, recurrent)
     }
@@ -122,6 +132,7 @@ pub fn Step.origin(self) -> Origin {
 spec fn is_generation(origin: Origin, method: Method, previous: Int) -> Bool {
   match method {
     :selfing => origin is :selfed(parent) and parent == previous
+    :inbreeding => origin == :selfed(previous) or origin == :cross(previous, previous)
     :backcross(recurrent, :seed) =>
       origin is :cross(seed, pollen) and seed == recurrent and pollen == previous
     :backcross(recurrent, :pollen) =>
@@ -192,19 +203,20 @@ spec fn counts_only_hidden_lots(step: Step, steps: [Step?]) -> Bool {
   }
 }
 
-pub fn condense(history: Pedigree) -> Scheme {
+// Sibling crosses are folded only if `is_short`.
+pub fn condense(history: Pedigree, is_short: Bool) -> Scheme {
   claim result.lots == history.lots
 
-  steps = fold(history)
+  steps = fold(history, is_short)
   proof one_step_accounts_for_each(steps, history.lots)
   proof shown_lots_are_named(steps, history.lots)
   Scheme { lots: history.lots, steps }
 }
 
-fn fold(history: Pedigree) -> List<Step?> {
+fn fold(history: Pedigree, is_short: Bool) -> List<Step?> {
   claim is_folding(result, history.lots)
 
-  links = find_links(history.lots)
+  links = find_links(history.lots, is_short)
   is_hidden = find_hidden(history.lots, links)
   var steps = List<Step?>()
   for id in 0..history.lots.size {
@@ -218,23 +230,27 @@ fn fold(history: Pedigree) -> List<Step?> {
   steps
 }
 
-fn find_links(lots: [Lot]) -> List<Link?> {
+fn find_links(lots: [Lot], is_short: Bool) -> List<Link?> {
   claim are_links_for(result, lots)
 
   // For each lot, the nearest one in its line that wasn't selfed, which may be the lot itself.
   var before_selfing = List<Int>(), links = List<Link?>()
   for id, lot in lots {
-    links.push(link_of(lot.origin, lots, before_selfing))
+    links.push(link_of(lot.origin, lots, before_selfing, is_short))
     before_selfing.push(if lot.origin is :selfed(parent) { before_selfing[parent] } else { id })
   }
 
   links
 }
 
-fn link_of(origin: Origin, lots: [Lot], before_selfing: [Int]) -> Link? {
+fn link_of(origin: Origin, lots: [Lot], before_selfing: [Int], is_short: Bool) -> Link? {
   match origin {
-    :selfed(parent) => Link { method: :selfing, previous: parent }
-    :cross(seed, pollen) if seed == pollen => none
+    :selfed(previous) => Link { method: if is_short { :inbreeding } else { :selfing }, previous }
+    :cross(seed, pollen) if seed == pollen => if is_short {
+      Link { method: :inbreeding, previous: seed }
+    } else {
+      none
+    }
     :cross(seed, pollen) if is_backcross(seed, pollen, lots, before_selfing) => Link {
       method: :backcross(pollen, :pollen),
       previous: seed,
@@ -270,7 +286,7 @@ fn find_hidden(lots: [Lot], links: [Link?]) -> List<Bool> {
   })
 }
 
-// How often a lot is used as a parent.
+// How many lots have this one as a parent.
 type Offspring = zero | one(Int) | several
 
 fn find_offspring(lots: [Lot]) -> List<Offspring> {
@@ -287,7 +303,7 @@ fn find_offspring(lots: [Lot]) -> List<Offspring> {
       :selfed(parent) | :open(parent) => found[parent] = found[parent].plus(child)
       :cross(seed, pollen) => {
         found[seed] = found[seed].plus(child)
-        found[pollen] = found[pollen].plus(child)
+        if pollen != seed { found[pollen] = found[pollen].plus(child) }
       }
     }
   }
@@ -321,5 +337,11 @@ fn step_for(id: Int, lots: [Lot], links: [Link?], is_hidden: [Bool]) -> Step {
     start = (links[start] else panic("a hidden lot has a link")).previous
   }
 
-  :run(Run { method: last.method, start, made })
+  sibling_crosses = made.count(each => lots[each].origin.is_sibling_cross())
+  run = Run { method: last.method, start, made, sibling_crosses }
+  match run.method {
+    :inbreeding if sibling_crosses == 0 => :run(Run { ..run, method: :selfing })
+    :inbreeding if run.generations() == 1 => :cross(start, start)
+    else => :run(run)
+  }
 }

@@ -2,8 +2,8 @@ import ./helpers
 import ./outline
 
 // The outline's lines for the lots that aren't founders.
-fn steps_to(name: Str, rows: Str) -> List<Text> {
-  outline.render(helpers.scheme_of("A\nB\nC\n{rows}", name))
+fn steps_to(name: Str, rows: Str, is_short: Bool = false) -> List<Text> {
+  outline.render(helpers.scheme_of("A\nB\nC\n{rows}", name, is_short))
     .lines()
     .filter(line => line.starts_with(" ") and not line.ends_with("founder"))
     .map(line => "{line.trim()}")
@@ -103,5 +103,66 @@ test "backcrossing is recognized after selfing, and each has its own step" {
     "F1 = A × B",
     "F3 = F1 selfed for 2 generations, through F2",
     "Y = F3 × A, backcrossed to A for 2 generations, through X",
+  ]
+}
+
+fn short_steps_to(name: Str, rows: Str) -> List<Text> { steps_to(name, rows, is_short: true) }
+
+const inbred_line = """
+  F1,2019,A,B
+  F2,2020,F1,sib
+  F3,2021,F2,self
+  F4,2022,F3,sib
+  F5,2023,F4,sib
+
+  """
+
+test "a short scheme folds selfings and sibling crosses together, and counts both" {
+  expect short_steps_to("F5", inbred_line)
+    == ["F1 = A × B", "F5 = F1 inbred for 4 generations, 3 by sibling cross, through F2, F3, F4"]
+  expect short_steps_to("X", "S,2020,A,sib\nX,2021,S,sib")
+    == ["X = A inbred for 2 generations, all by sibling cross, through S"]
+}
+
+test "selfing alone, or just one sibling cross, isn't an inbred step" {
+  expect short_steps_to("F5", selfed_line) == steps_to("F5", selfed_line)
+  expect short_steps_to("F2", inbred_line) == ["F1 = A × B", "F2 = F1 × its sibling"]
+}
+
+test "a lot that's used elsewhere splits an inbred line, and each part is its own kind of step" {
+  expect short_steps_to("X", inbred_line + "Y,2022,C,F2\nZ,2023,Y,F3\nX,2024,F5,Z") == [
+    "F1 = A × B",
+    "F2 = F1 × its sibling",
+    "F3 = F2 selfed for 1 generation",
+    "Y = C × F2",
+    "F5 = F3 inbred for 2 generations, all by sibling cross, through F4",
+    "Z = Y × F3",
+    "X = F5 × Z",
+  ]
+}
+
+test "unknown pollen breaks an inbred line, so that it can't be taken for a selfing" {
+  pollen = each("", "?", "OP", "open", "unknown")
+  rows = "S1,2020,A,sib\nS2,2021,S1,self\nO,2022,S2,{pollen}\nS3,2023,O,self\nX,2024,S3,sib"
+  expect short_steps_to("X", rows) == [
+    "S2 = A inbred for 2 generations, 1 by sibling cross, through S1",
+    "O = S2 × unknown pollen",
+    "X = O inbred for 2 generations, 1 by sibling cross, through S3",
+  ]
+}
+
+test "a cross of two F1 sisters names another lot, so it isn't part of an inbred line" {
+  expect short_steps_to("X", "F,2019,A,B\nG,2019,B,A\nH,2020,F,G\nX,2021,H,sib")
+    == ["F = A × B", "G = B × A", "H = F × G", "X = H × its sibling"]
+}
+
+test "a short scheme finds backcrosses past selfing, but not past a sibling cross" {
+  rows = selfed_line + "X,2022,F3,A\nY,2023,X,A"
+  expect short_steps_to("Y", rows) == steps_to("Y", rows)
+  expect short_steps_to("Y", inbred_line + "X,2022,F3,A\nY,2023,X,A") == [
+    "F1 = A × B",
+    "F3 = F1 inbred for 2 generations, 1 by sibling cross, through F2",
+    "X = F3 × A",
+    "Y = X × A, backcrossed to A for 1 generation",
   ]
 }

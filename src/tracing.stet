@@ -47,7 +47,7 @@ spec fn keeps_unknown_pollen(chart: Scheme, sheet: Sheet) -> Bool {
 }
 
 // Returns none if the notebook has no such lot.
-pub fn scheme_of(text: Str, name: Str) -> Scheme? {
+pub fn scheme_of(text: Str, name: Str, is_short: Bool = false) -> Scheme? {
   // The whole notebook passes its checks, and not just the lot's history.
   claim if succeeds { notebook.of(entry.read_all(entry.split(text))) succeeds }
 
@@ -62,7 +62,7 @@ pub fn scheme_of(text: Str, name: Str) -> Scheme? {
   entries = entry.read_all(sheet)
   book = notebook.of(entries)
   history = try book.history_of(name)
-  chart = scheme.condense(history)
+  chart = scheme.condense(history, is_short)
   proof lots_have_rows(chart.lots, entries, sheet)
   proof unknown_pollen_is_kept(chart, entries, sheet)
   chart
