@@ -43,7 +43,7 @@ pub spec fn has_seed_parents_on_left(figures: [Figure], scheme: Scheme) -> Bool 
 }
 
 // Whether `above` is what belongs straight above `shape`. A lot has its run or its cross there, and
-// a run has the lot that was selfed or the cross that was repeated.
+// a run has the lot that was selfed or inbred, or the cross that was repeated.
 pub spec fn belongs_above(above: Shape, shape: Shape, scheme: Scheme) -> Bool {
   :lot(id) | :run(id) = shape else return false
   some(some(step)) = scheme.steps.get(id) else return false

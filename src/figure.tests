@@ -36,7 +36,7 @@ test tree_to_x {
 test "each lot that isn't folded is drawn in full once, and each cross has two parents" (
   moves: List<Move>,
 ) {
-  chart = helpers.scheme_of_rows(helpers.breed(moves))
+  chart = helpers.scheme_of_rows(helpers.breed(moves), is_short: each(false, true))
   figures = tree_of(chart)
   for id, step in chart.steps {
     expect figures.count(figure => figure.shape == :lot(id)) == if step is none { 0 } else { 1 }

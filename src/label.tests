@@ -1,8 +1,8 @@
 import ./helpers
 
 // The label of a figure for lot X, with its lines joined by bars.
-fn text_of(rows: Str, shape: fn(Int) -> Shape) -> Text {
-  chart = helpers.scheme_of("A\nB\nF1,2019,A,B\n{rows}", "X")
+fn text_of(rows: Str, shape: fn(Int) -> Shape, is_short: Bool = false) -> Text {
+  chart = helpers.scheme_of("A\nB\nF1,2019,A,B\n{rows}", "X", is_short)
   of(shape(chart.lots.size - 1), chart).lines.map(line => line.text).join(" | ")
 }
 
@@ -13,6 +13,16 @@ test "a run states its count, its recurrent parent and the seasons that it spans
   expect run_text("F2,2020,F1,self\nX,2020,F2,self") == "Selfed, 2 generations"
   expect run_text("C1,2020,B,F1\nC2,2021,B,C1\nX,2023 fall,B,C2")
     == "Backcrossed, 3 generations | to B | 2020 – 2023 fall"
+}
+
+test "an inbred step states both counts, and its last lot doesn't say sibling cross" {
+  rows = "F2,2020,F1,self\nF3,2021,F2,sib\nX,2022,F3,sib,dark"
+  expect text_of(rows, id => :run(id), is_short: true)
+    == "Inbred, 3 generations | 2 by sibling cross | 2020 – 2022"
+  expect text_of(rows, id => :lot(id), is_short: true) == "X | dark"
+  expect text_of("F2,2020,F1,sib\nX,2020,F2,sib", id => :run(id), is_short: true)
+    == "Inbred, 2 generations | all by sibling cross"
+  expect text_of("X,2020,F1,sib", id => :lot(id), is_short: true) == "X | sibling cross"
 }
 
 test "a lot has its note, and a repeat says where to find the lot" {

@@ -21,13 +21,13 @@ fn Layout.line_from(self, at: Int, next: Int) -> List<Area> {
   ]
 }
 
-fn with_or_without_makeup(moves: [Move]) -> Layout {
-  chart = helpers.scheme_of_rows(helpers.breed(moves))
+fn with_each_option(moves: [Move]) -> Layout {
+  chart = helpers.scheme_of_rows(helpers.breed(moves), is_short: each(false, true))
   of(chart, if each(false, true) { makeup.of(chart) } else { none })
 }
 
 test "no figure is covered by another, or by a line that isn't its own" (moves: List<Move>) {
-  layout = with_or_without_makeup(moves)
+  layout = with_each_option(moves)
   areas = List.filled_by(layout.figures.size, at => layout.area_of(at))
   for at, each in layout.figures {
     expect not areas[..at].any(other => overlap(other, areas[at]))
@@ -41,7 +41,7 @@ test "no figure is covered by another, or by a line that isn't its own" (moves: 
 }
 
 test "lines meet only at a figure that they share" (moves: List<Move>) {
-  layout = with_or_without_makeup(moves)
+  layout = with_each_option(moves)
   var earlier = List<(Int, Int, Area)>()
   for at, each in layout.figures {
     next = each.leads_to else continue

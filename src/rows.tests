@@ -17,7 +17,7 @@ test "there's a row for each season that has a lot to show" {
 }
 
 test "each lot is inside its season's row, and below its parents" (moves: List<Move>) {
-  chart = helpers.scheme_of_rows(helpers.breed(moves))
+  chart = helpers.scheme_of_rows(helpers.breed(moves), is_short: each(false, true))
   figures = figure.tree_of(chart)
   Rows { rows, ys, .. } = rows_of(chart, figures)
   expect rows.map(row => row.heading).is_sorted()

@@ -10,6 +10,7 @@ import ./scheme { Scheme }
 
 const style: Html = embed "style.html"
 const makeup_style: Html = embed "makeup_style.html"
+const inbred_style: Html = embed "inbred_style.html"
 const margin = 24
 const header_height = 84
 const key_spacing = 17
@@ -65,7 +66,12 @@ pub fn render(scheme: Scheme, makeup: Makeup? = none) -> Text {
 
   // The tree is centered in the room that's right of the seasons' headings.
   root_x = (width - needed) / 2 + headings_width + margin - left
-  styles: Html = if makeup is none { style } else { "{style}{makeup_style}" }
+  var styles: List<Html> = [style]
+  if makeup is not none { styles.push(makeup_style) }
+  if scheme.steps.any(step => step is some(:run(run)) and run.method is :inbreeding) {
+    styles.push(inbred_style)
+  }
+
   picture: Html = """
     <svg xmlns="http://www.w3.org/2000/svg" width="{width}" height="{height}" viewBox="0 0 {width} {height}">
     <title>{title.text}</title>
@@ -224,7 +230,11 @@ fn kind_of(shape: Shape, scheme: Scheme) -> Str {
     :repeat(_) => "repeat"
     :unknown_pollen => "unknown"
     :cross(_) => "cross"
-    :run(id) => if scheme.run_of(id).method is :selfing { "selfing" } else { "backcross" }
+    :run(id) => match scheme.run_of(id).method {
+      :selfing => "selfing"
+      :inbreeding => "inbreeding"
+      :backcross(_, _) => "backcross"
+    }
   }
 }
 

@@ -16,6 +16,22 @@ test "a run is drawn with its count, and its inner lots aren't" {
   expect not picture.contains(">S1<") and not picture.contains(">S2<")
 }
 
+const sibling_line = "A\nS1,2020,A,sib\nS2,2021,S1,self\nX,2022,S2,sib"
+
+test "an inbred step is straight below its start, with no cross, and lists its lots" {
+  picture = render(helpers.scheme_of(sibling_line, "X", is_short: true))
+  expect picture.contains(`<g class="inbreeding"><title>S1 → S2 → X</title>`)
+  expect x_of(picture, "A") == x_of(picture, "Inbred, 3 generations") == x_of(picture, "X")
+  expect not picture.contains(`class="cross"`) and not picture.contains(">S1<")
+}
+
+test "an inbred step has a color of its own, which other pictures don't mention" {
+  picture = render(helpers.scheme_of(sibling_line, "X", is_short: true))
+  rule = picture.cut_text(".inbreeding rect \{ fill: ").1 else panic("the step has a style")
+  expect picture.count(rule.cut(';').0) == 1
+  expect not picture_of_x(sibling_line).contains("inbreeding")
+}
+
 test "unknown pollen is drawn as that" {
   picture = picture_of_x("A\nO,2020,A\nX,2021,O,?")
   expect picture.count(">unknown pollen<") == 2 and not picture.contains("Selfed")
