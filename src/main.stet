@@ -25,6 +25,7 @@ data Options {
   out: cli.File?,  // save to this file, and don't print
   text: Bool,      // write an outline in plain text, and not an SVG picture
   makeup: Bool,    // add each lot's generation, and what the lot is made of
+  short: Bool,     // fold each line of selfings and sibling crosses into one step
 }
 
 Options is cli.Cli { notebook as "NOTEBOOK", lot as "LOT", out as "-o --out FILE" }
@@ -69,7 +70,10 @@ fn is_chart(bytes: [u8]) -> Bool {
 fn run(options: Options) {
   (bytes, source) = read_input(options.notebook.path()) catch e { fail Failure.read_failed("{e}") }
   text = bytes.utf8() else fail Failure.read_failed("the notebook has to be saved as UTF-8")
-  found = tracing.scheme_of(text, options.lot) catch e { fail Failure.mistakes(e.all) }
+  found = tracing.scheme_of(text, options.lot, options.short) catch e {
+    fail Failure.mistakes(e.all)
+  }
+
   condensed = found else fail Failure.no_such_lot
   added = if options.makeup { makeup.of(condensed) } else { none }
   output = if options.text {

@@ -1,4 +1,4 @@
-import ./helpers
+import ./helpers { Mating, Move }
 import ./outline
 
 fn outline_of(rows: Str, name: Str) -> Text {
@@ -34,6 +34,21 @@ test "the makeup's names have direction marks, and no codes for the terminal" {
   name = "\u{200e}שני\u{fffd}\u{200e}"
   expect outline_of("שני\u{1b}", "שני\u{1b}")
     .ends_with("Makeup of {name}\n  100.0% {name}\n  Cytoplasm from {name}\n")
+}
+
+test "a short scheme has the same labels, shares and cytoplasm, and the same backcrosses" (
+  moves: List<Move>,
+  matings: List<Mating>,
+) {
+  for rows in [helpers.breed(moves), helpers.inbreed(matings)] {
+    (usual, short) = (helpers.scheme_of_rows(rows), helpers.scheme_of_rows(rows, is_short: true))
+    expect of(short) == of(usual)
+    expect backcrosses_in(short) == backcrosses_in(usual)
+  }
+}
+
+fn backcrosses_in(chart: Scheme) -> List<scheme.Step?> {
+  chart.steps.filter(step => step is some(:run(run)) and run.method is :backcross(_, _))
 }
 
 test "a squash whose recurrent parent was renewed, and which was left open" {
