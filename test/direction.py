@@ -41,5 +41,6 @@ def chart(*options):
 lines = chart("--text").splitlines()
 tooltips = re.findall("<title>(.*→.*)</title>", chart())
 assert len(lines) > 6 * len(chars) and len(tooltips) == 2 * len(chars)
-for line in lines + tooltips + chart("--text", "--makeup").splitlines():
+lines += chart("--text", "--makeup").splitlines() + chart("--text", "--short").splitlines()
+for line in lines + tooltips:
     check_order(line)

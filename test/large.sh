@@ -32,6 +32,12 @@ grep -q '>66.7%<.*>L0<' makeup.svg
 line_with_pollen '(n % 2 ? "?" : "sib")'
 grep -q '>&gt;99.9%<.*>unknown pollen<' makeup.svg
 
+line_with_pollen '(n % 4 ? "sib" : "self")'
+timeout 60 "$PROGRAM" book.csv L100000 --short -o short.svg
+grep -q '>Inbred, 100,000 generations<.*>75,000 by sibling cross<' short.svg
+timeout 60 "$PROGRAM" book.csv L100000 --short --makeup --text -o short.txt
+grep -q 'L100000 .S25000. = L0 inbred for 100,000 generations, 75,000 by sibling cross,' short.txt
+
 # Writes 100,000 crosses, each to a new founder from the year that the first awk expression gives.
 # The founder bears the seed if the second is true.
 crosses_to_founders() {

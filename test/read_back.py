@@ -190,16 +190,22 @@ def check_step(lots, box):
 
     [source] = step.inputs
     action, count = re.fullmatch(r"(\w+), (\d+) generations?", step.texts[0]).groups()
-    assert action == {"selfing": "Selfed", "backcross": "Backcrossed"}[step.kind]
-    first = (source.texts[0], "self") if action == "Selfed" else parents_at(source)
-    same = "self" if action == "Selfed" else step.texts[1].removeprefix("to ")
+    assert action == {"selfing": "Selfed", "inbreeding": "Inbred", "backcross": "Backcrossed"}[step.kind]
+    first = parents_at(source) if action == "Backcrossed" else (source.texts[0], "self")
+    same = step.texts[1].removeprefix("to ") if action == "Backcrossed" else "self"
     side = first.index(same)
     counted = []
     for _ in range(int(count)):
         counted.append(name)
-        assert parents_of(lots[name])[side] == same
+        assert parents_of(lots[name])[side] == same or (action, lots[name].pollen) == ("Inbred", "sib")
         name = parents_of(lots[name])[1 - side]
     assert name == first[1 - side]
+
+    if action == "Inbred":
+        sibs = [name for name in counted if lots[name].pollen == "sib"]
+        assert sibs and len(counted) > 1
+        assert step.texts[1] == f"{'all' if sibs == counted else len(sibs)} by sibling cross"
+        assert source.left + source.right == step.left + step.right and source.bottom < step.top
 
     assert step.tooltip == " → ".join(reversed(counted))
     oldest, newest = lots[counted[-1]], lots[counted[0]]
@@ -212,7 +218,8 @@ def check_words(lots, chosen, figures):
     """Checks what's written under each name, and the marks that tie a lot to its repeats."""
     boxes = {figure.texts[0]: figure for figure in figures if figure.kind == "lot"}
     for name, box in boxes.items():
-        kind = {"": "founder", "sib": "sibling cross"}.get(lots[name].pollen, "")
+        is_inbred = any(step.kind == "inbreeding" for step in box.inputs)
+        kind = "" if is_inbred else {"": "founder", "sib": "sibling cross"}.get(lots[name].pollen, "")
         assert " ".join(box.texts[1:]) == f"{kind} {lots[name].note}".strip()
         assert ("chosen" in box.marks) == (name == chosen)
     for figure in figures:
@@ -320,18 +327,19 @@ def output_of(chosen, notebook, *options):
     return subprocess.run(command, input=notebook.encode(), capture_output=True, check=True).stdout.decode()
 
 
-def check(lots, chosen, notebook):
-    plain, with_makeup = (ElementTree.fromstring(output_of(chosen, notebook, *way)) for way in ([], ["--makeup"]))
-    before, after = check_chart(lots, chosen, plain), check_chart(lots, chosen, with_makeup)
+def check(lots, chosen, notebook, options):
+    pictures = (output_of(chosen, notebook, *options, *way) for way in ([], ["--makeup"]))
+    plain, with_makeup = map(ElementTree.fromstring, pictures)
+    before, after = (check_chart(lots, chosen, picture, "--short" in options) for picture in (plain, with_makeup))
     assert [(each.kind, each.texts) for each in before] == [(each.kind, each.texts) for each in after]
     assert len(plain.findall(SVG + "g")) == 1 and not any(figure.labels for figure in before)
 
-    outline = output_of(chosen, notebook, "--makeup", "--text")
+    outline = output_of(chosen, notebook, *options, "--makeup", "--text")
     check_labels(outline, after)
     check_panel(lots, chosen, notebook, outline, with_makeup)
 
 
-def check_chart(lots, chosen, picture):
+def check_chart(lots, chosen, picture, is_short):
     """Checks all that a picture has with or without --makeup, and returns its figures."""
     check_key(picture)
     *rows, tree = picture.find(SVG + "g")
@@ -345,8 +353,14 @@ def check_chart(lots, chosen, picture):
     assert sorted(name for box in boxes for name in check_step(lots, box)) == sorted(ancestors)
 
     uses = [parent for name in ancestors for parent in parents_of(lots[name])]
-    uses += [lots[name].seed for name in ancestors if lots[name].pollen == "sib"]
     hidden = ancestors - {box.texts[0] for box in boxes}
+    if is_short:
+        carried_on = {name for name in ancestors if lots[name].pollen in ("self", "sib")}
+        in_a_line = carried_on & {lots[name].seed for name in carried_on}
+        assert hidden & carried_on == {name for name in in_a_line if uses.count(name) == 1}
+    else:
+        uses += [lots[name].seed for name in ancestors if lots[name].pollen == "sib"]
+        assert not any(figure.kind == "inbreeding" for figure in figures)
     assert all(uses.count(name) == 1 for name in hidden)
     summary = picture.findall(SVG + "text")[1].text
     assert re.findall(r"\d+", summary) == [str(len(each)) for each in (ancestors, hidden) if each]
@@ -392,7 +406,9 @@ def notebooks():
 
 for lots, chosen, notebook in notebooks():
     try:
-        check(lots, chosen, notebook)
+        check(lots, chosen, notebook, [])
+        if any(lot.pollen in ("self", "sib") for lot in lots.values()):
+            check(lots, chosen, notebook, ["--short"])
     except Exception:
         print(f"failed on {chosen} in\n{notebook}")
         raise
