@@ -24,7 +24,7 @@ pub type Scheme { pub readonly lots: List<Lot>, pub readonly steps: List<Step?> 
   claim @steps.size == @lots.size, @lots.size > 0, pedigree.are_ancestors_of_last(@lots)
   claim every id, lot in @lots { lot.origin.has_parents_before(id) }
 
-  // Each step has the notebook's parents in the notebook's roles, and a run's count is exact.
+  // Each step has the notebook's parents in the notebook's roles, and a run's counts are exact.
   claim every id, step in @steps {
     if step is some(shown) { tells_the_truth(@lots, id, shown) }
   }
@@ -113,6 +113,8 @@ pub fn Scheme.ranks(self) -> List<Rank> {
   ranks
 }
 
+pub fn Step.is_inbred(self) -> Bool { self is :run(run) and run.method is :inbreeding }
+
 // The parents that a step is drawn with. A run's are those of its first generation, but an inbred
 // run is drawn from its start alone, even if it begins with a sibling cross.
 pub fn Step.origin(self) -> Origin {
@@ -152,13 +154,26 @@ spec fn is_unbroken(lots: [Lot], method: Method, start: Int, made: [Int]) -> Boo
   }
 }
 
+// Whether an inbred run has as many sibling crosses as it says, and the rest are selfings. With no
+// sibling cross, or with just one and nothing else, it would have to be another kind of step.
+spec fn counts_both_kinds(run: Run, lots: [Lot]) -> Bool {
+  run.sibling_crosses == run.made.count(id => lots[id].origin is :cross(_, _))
+    and run.made.size - run.sibling_crosses == run.made.count(id => lots[id].origin is :selfed(_))
+    and run.sibling_crosses > 0
+    and run.made.size > 1
+}
+
 spec fn tells_the_truth(lots: [Lot], id: Int, step: Step) -> Bool {
   if step is :run(run) {
     run.generations() == run.made.size
       and run.made.size > 0
       and run.made[0] == id
       and is_unbroken(lots, run.method, run.start, run.made)
-      and step.origin() == lots[run.made[run.made.size - 1]].origin
+      and if run.method is :inbreeding {
+        step.origin() == :selfed(run.start) and counts_both_kinds(run, lots)
+      } else {
+        step.origin() == lots[run.made[run.made.size - 1]].origin
+      }
   } else {
     step.origin() == lots[id].origin
   }
@@ -203,9 +218,14 @@ spec fn counts_only_hidden_lots(step: Step, steps: [Step?]) -> Bool {
   }
 }
 
+spec fn has_no_inbred_run(steps: [Step?]) -> Bool {
+  every step in steps { not (step is some(shown) and shown.is_inbred()) }
+}
+
 // Sibling crosses are folded only if `is_short`.
 pub fn condense(history: Pedigree, is_short: Bool) -> Scheme {
   claim result.lots == history.lots
+  claim is_short or has_no_inbred_run(result.steps)
 
   steps = fold(history, is_short)
   proof one_step_accounts_for_each(steps, history.lots)
@@ -215,6 +235,7 @@ pub fn condense(history: Pedigree, is_short: Bool) -> Scheme {
 
 fn fold(history: Pedigree, is_short: Bool) -> List<Step?> {
   claim is_folding(result, history.lots)
+  claim is_short or has_no_inbred_run(result)
 
   links = find_links(history.lots, is_short)
   is_hidden = find_hidden(history.lots, links)
@@ -232,6 +253,7 @@ fn fold(history: Pedigree, is_short: Bool) -> List<Step?> {
 
 fn find_links(lots: [Lot], is_short: Bool) -> List<Link?> {
   claim are_links_for(result, lots)
+  claim is_short or every link in result { link?.method is not some(:inbreeding) }
 
   // For each lot, the nearest one in its line that wasn't selfed, which may be the lot itself.
   var before_selfing = List<Int>(), links = List<Link?>()
@@ -320,6 +342,7 @@ fn step_for(id: Int, lots: [Lot], links: [Link?], is_hidden: [Bool]) -> Step {
   claim tells_the_truth(lots, id, result)
   claim names_no_hidden_lot(result, is_hidden)
   claim hides_its_inner_lots(result, is_hidden)
+  claim if result.is_inbred() { links[id]?.method is some(:inbreeding) }
 
   last = links[id] else return match lots[id].origin {
     :founder => :founder
@@ -332,6 +355,7 @@ fn step_for(id: Int, lots: [Lot], links: [Link?], is_hidden: [Bool]) -> Step {
   while is_hidden[start] {
     // The run grows backward a generation at a time, so its size is its count.
     invariant made.size > 0 and made[0] == id and is_unbroken(lots, last.method, start, made)
+    invariant links[made[made.size - 1]] == Link { method: last.method, previous: start }
 
     made.push(start)
     start = (links[start] else panic("a hidden lot has a link")).previous

@@ -68,9 +68,7 @@ pub fn render(scheme: Scheme, makeup: Makeup? = none) -> Text {
   root_x = (width - needed) / 2 + headings_width + margin - left
   var styles: List<Html> = [style]
   if makeup is not none { styles.push(makeup_style) }
-  if scheme.steps.any(step => step is some(:run(run)) and run.method is :inbreeding) {
-    styles.push(inbred_style)
-  }
+  if scheme.steps.any(step => step?.is_inbred() == true) { styles.push(inbred_style) }
 
   picture: Html = """
     <svg xmlns="http://www.w3.org/2000/svg" width="{width}" height="{height}" viewBox="0 0 {width} {height}">
