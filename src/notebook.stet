@@ -180,6 +180,7 @@ fn Notebook.mark_history(self, chosen: Int) -> List<Bool> {
   var is_marked = List.filled(@lots.size, false)
   is_marked[chosen] = true
   for at, id in reverse @oldest_first {
+    // Only the chosen lot and its ancestors are ever marked.
     invariant has_only_ancestors(chosen, is_marked, @lots) and is_marked[chosen]
     invariant every done in at..@oldest_first.size {
       marks_parents_of(@oldest_first[done], is_marked, @lots)

@@ -97,11 +97,6 @@ proof fn inputs_extend_tree(
   claim is_tree_so_far(figures, at + 1, scheme, first_users)
 
   spec inputs = expected_inputs(earlier[at].shape, scheme, first_users)
-  prove every next in 0..at {
-    every side: Side {
-      if has_input(earlier, next, side) { has_input(figures, next, side) }
-    }
-  }
 
   prove every side: Side {
     if inputs.on(side) is some(shape) { is_in_scheme(shape, scheme) }

@@ -141,10 +141,6 @@ proof fn hidden_parent_is_in_run(id: Int, child: Int, owner: Int, steps: [Step?]
   require is_folding(steps, lots), 0 <= id < child < steps.size, steps[id] is none
   require lots[child].origin.has_parent(id), accounts_for(steps, owner, child)
   claim accounts_for(steps, owner, id)
-
-  if steps[owner] is some(:run(run)) and run.made.find(child) is some(at) {
-    prove tells_the_truth(lots, owner, :run(run))
-  }
 }
 
 proof fn one_step_accounts_for(id: Int, owner: Int, other: Int, steps: [Step?], lots: [Lot]) {
