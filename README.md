@@ -7,6 +7,7 @@ a row for each season. Runs of selfing and of backcrossing are folded into count
     tmp/main examples/tomatoes.csv "Amber Dwarf" -o chart.svg
     tmp/main examples/tomatoes.csv 22-02 --text
     tmp/main examples/tomatoes.csv "Amber Dwarf" --makeup -o chart.svg
+    tmp/main examples/tomatoes.csv "Amber Dwarf" --short -o chart.svg
 
 Without `-o` it prints, and a notebook named `-` is standard input. `--text` gives an outline:
 
@@ -56,6 +57,25 @@ Two things are refused with their line, and aren't repaired:
 - A lot that's used more than once is drawn in full once, and is repeated in a dashed box of the same
   color. Repeats and undated founders stand beside the step that uses them.
 
+## A shorter chart
+`--short` folds the years in which you only carry a line on. Each unbroken line of selfings and `sib`
+crosses becomes one step, and only its last lot is drawn:
+
+    21-4 = 17-W1 inbred for 4 generations, 3 by sibling cross, through 18-2, 19-7, 20-4
+
+The first count is all its generations, and the second is those that were sibling crosses, so the rest
+were selfings. If there were no selfings it says `all by sibling cross`. In the picture it's a rounded
+magenta step, straight below the lot that it starts from. A line with no sibling cross is the usual
+selfing step, and a single sibling cross is still drawn as a cross.
+
+Three things break a line:
+- A lot that's also used elsewhere in the chart, which is always drawn.
+- Unknown pollen, which would otherwise be taken for a selfing.
+- A cross of two lots, however closely they're related.
+
+Backcrosses are found and folded as they are without `--short`, and `--makeup` gives the same labels,
+shares and cytoplasm.
+
 ## Generations and makeup
 `--makeup` draws and folds the same lots, and gives each its generation. In the outline that follows
 the name, as in `20-03 [BC3F1] = …`. In the picture it's the bold, colored line under the name.
@@ -69,6 +89,11 @@ the name, as in `20-03 [BC3F1] = …`. In the picture it's the bold, colored lin
 
 Labels find more backcrosses than the chart folds. They look back past sibling crosses, and count a
 founder's seed that was renewed by selfing or sibling crosses as that founder. NOTES.md has the rules.
+
+Only `sib`, and two `F1` lots with the very same parents, count as sibling crosses. Other crosses of
+close relatives don't, so a label can understate how inbred a lot is. Each of these is labeled `F1`: a
+cross of two `BC1F1` or two `F2` sister lots, of two lots selfed from one founder, or of `Waltham × A`
+with `Waltham-16 × A`, where Waltham-16 is Waltham's renewed seed.
 
 After the last season comes what your lot is made of, which in the picture is a panel with bars:
 
@@ -92,8 +117,12 @@ headings and cells, and end at the layout and the makeup, before they're written
   that its row gives under `seed parent` and `pollen parent`, in those roles.
 - A lot is only selfed if its pollen cell says `self` or names its seed parent again. A lot from
   unknown pollen is never folded or made into a selfing step.
-- A run stands for an unbroken line of lots, all selfed or all crossed to one parent in one direction,
-  and its count is the number of those lots. Every other step has exactly its lot's parents.
+- A run stands for an unbroken line of lots, and its count is the number of those lots. They're all
+  selfed, or all crossed to one parent in one direction, unless it's an inbred step. Every other step
+  has exactly its lot's parents.
+- An inbred step's second count is exactly the number of its lots that are from `sib` crosses, and all
+  the rest were selfed. It has at least two generations and one sibling cross. A scheme that isn't
+  asked to be short has no such step.
 - Each lot belongs to exactly one step. It's either drawn in full once, or is inside one run, and then
   has no box at all. A run's count includes its last lot, which is the one that's drawn.
 - Folding never hides the chosen lot, a lot that another step names, or a lot with two offspring in
@@ -124,7 +153,9 @@ own `>` and `>>` aren't checked.
 - That a sound notebook is accepted, that a refusal names the right line, and that a failed save
   leaves the earlier chart as it was.
 - Which crosses count as backcrosses, that runs are folded as far as they can be, and the outline's
-  words. These are compared with a slow model on generated notebooks.
+  words. These are compared with a slow model on generated notebooks, with and without `--short`.
+- That `--short` changes no backcross, no label and not the order of the shares. The proofs about
+  labels, shares and the cytoplasm hold either way.
 - Whether a cross of two lots is labeled as an ordinary cross, a sibling cross or a backcross, and when
   a backcross's number rises. These are compared with a slow model too.
 - The order of the shares, and how labels and percentages are written, including `<0.1%` and `>99.9%`.
@@ -138,4 +169,5 @@ own `>` and `>>` aren't checked.
 - The SVG itself, including its labels, counts, signs and key. A script follows the lines of 300
   charts, and checks them against their notebooks. Those have sibling crosses, unknown pollen, every
   kind of season, notes and long names. It reads each again with `--makeup`, and checks the
-  generations' places, the panel's words and bars, and that the panel covers nothing.
+  generations' places, the panel's words and bars, and that the panel covers nothing. Those
+  with selfing or sibling crosses are read both ways with `--short` too.
