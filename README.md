@@ -111,42 +111,53 @@ to 100. `<0.1%` is a share that would round to nothing, and `>99.9%` one that's 
 The cytoplasm is from the founder that's reached by following seed parents only.
 
 ## What's proved and what's tested
-**Proved,** for every notebook that gets a chart. The proofs begin once the file has been split into
-headings and cells, and end at the layout and the makeup, before they're written as SVG or as text.
-- The history has your lot and each of its ancestors once, and no other lot. Each has the parents
-  that its row gives under `seed parent` and `pollen parent`, in those roles.
+**Proved,** for every notebook that gets a chart. The proofs are about what the chart is worked out to
+be, from the cells of your notebook. Reading the file, following your options, and writing out the
+words, numbers and picture are only tested.
+
+Your lot's history:
+- It has your lot and each of its ancestors once, and no other lot. Each has the seed parent and the
+  pollen parent that its row gives.
 - A lot is only selfed if its pollen cell says `self` or names its seed parent again. A lot from
-  unknown pollen is never folded or made into a selfing step.
-- A run stands for an unbroken line of lots, and its count is the number of those lots. They're all
-  selfed, or all crossed to one parent in one direction, unless it's an inbred step. Every other step
-  has exactly its lot's parents.
-- An inbred step's second count is exactly the number of its lots that are from `sib` crosses, and all
-  the rest were selfed. It has at least two generations and one sibling cross. A scheme that isn't
-  asked to be short has no such step.
-- Each lot belongs to exactly one step. It's either drawn in full once, or is inside one run, and then
-  has no box at all. A run's count includes its last lot, which is the one that's drawn.
-- Folding never hides the chosen lot, a lot that another step names, or a lot with two offspring in
-  the history.
-- In the layout, each lot but a founder has its own cross or run leading to it. Each cross has exactly
-  two parents, with the seed parent's whole box on its left and the pollen parent's on its right.
-- The code that draws a parent's line is only ever given ♀ for the left and ♂ for the right.
+  unknown pollen is never folded, or shown as selfed.
 - No chart is printed or saved if two rows have one name, a parent has no row or a later season, a
   lot is its own ancestor, or a year has both named and numbered seasons.
-- Before rounding, each share is exactly what the halving gives, and they add up to exactly the whole.
-  Every founder in the history has one, and unknown pollen has its own if there's any.
-- A share's tenths of a percent are rounded from its exact value, halves up.
+
+Folding:
+- A run is an unbroken line of lots, and counts them all, including the last, which is the one that's
+  drawn. In a selfing step they were all selfed. In a backcross step they were all crossed to one parent,
+  in one direction. A step that isn't a run has exactly its lot's parents.
+- An inbred step's second count is exactly the number of its `sib` crosses, and all the rest were
+  selfings. It has two or more generations, and at least one is a `sib` cross. Only a short chart has
+  such steps.
+- Each lot is either drawn in full once, or is hidden inside one run and has no box at all.
+- Folding never hides your lot, a lot that another step names, or a lot with two offspring in the
+  history.
+
+The picture:
+- Each lot that's drawn in full, except a founder, has its own cross or run leading to it.
+- Each cross has exactly two parents. The seed parent's whole box is on its left, and the pollen
+  parent's is on its right. ♀ is only ever chosen for the left, and ♂ for the right.
+
+The makeup:
+- Before rounding, each share is exactly what you get by taking half from each parent, and they add up
+  to exactly the whole. Every founder in the history has one, and so does any unknown pollen.
+- A share is rounded from its exact value to a tenth of a percent, halves up.
 - The cytoplasm is from the founder that's reached by following seed parents only.
-- Every lot's label follows from its own parents' labels, folded or not. A selfing adds exactly one, and
-  so does a `sib` cross after an `F` or `BC` label. A backcross's number is 1, or one more than a
-  parent's. A lot from unknown pollen has no label, so no count goes on across it.
+- Labels count every generation, folded or not. A selfing adds exactly one, and so does a `sib` cross
+  after an `F` or `BC` label. A lot from unknown pollen has no label, so no count goes on across it.
+- A backcross's number is 1, or one more than a parent's. Which of those it gets is only tested, and so
+  is whether a cross of two lots is labeled as an ordinary cross, a sibling cross or a backcross.
 
-The proofs rely on Stet's libraries, and cover only the runs that don't crash. They use the program's
-own ideas of which names are the same and which seasons are later, and those are only tested.
+The proofs rely on Stet's libraries, and cover only the runs that don't crash. Deciding which names are
+the same, and which seasons are later, is only tested.
 
-**Checked on every run,** before anything is written: that `-o` isn't the notebook. It's proved that
-this check can't be skipped or made on another file, but the check itself is only tested. A pipe doesn't
-say which file it's from, so with one `-o` replaces only an earlier chart or an empty file. The shell's
-own `>` and `>>` aren't checked.
+**Checked on every run,** before anything is written: that `-o` isn't the file that the notebook was
+read from. It's proved that the file to be written always goes through this check, but that the check
+recognizes the notebook is only tested. A pipe doesn't say which file it's from, so with one `-o`
+replaces only an earlier chart or an empty file. The check misses a long notebook that's given with the
+shell's `<<<`, and one that's saved again during the run (see REVIEWS.md). The shell's own `>` and `>>`
+aren't checked.
 
 **Only tested:**
 - Splitting the file into headings and cells, and reading seasons and notes.
@@ -156,13 +167,12 @@ own `>` and `>>` aren't checked.
   words. These are compared with a slow model on generated notebooks, with and without `--short`.
 - That `--short` changes no backcross, no label and not the order of the shares. The proofs about
   labels, shares and the cytoplasm hold either way.
-- Whether a cross of two lots is labeled as an ordinary cross, a sibling cross or a backcross, and when
-  a backcross's number rises. These are compared with a slow model too.
+- The label on a cross of two lots, which is compared with a slow model too.
 - The order of the shares, and how labels and percentages are written, including `<0.1%` and `>99.9%`.
 - That lots are in their seasons' rows and below their parents, and that nothing overlaps.
 - That a name in Latin, Greek or Cyrillic letters stays inside its box and the makeup's panel. Text
-  widths are estimates. They're tested for each such letter that Liberation Sans or DejaVu has, against
-  those fonts' widths. Other fonts, other scripts and emoji aren't measured.
+  widths are estimates. They're tested against Liberation Sans, whose widths are Arial's, and against
+  DejaVu only for the letters that it lacks. Other fonts, other scripts and emoji aren't measured.
 - That the outline shows which parent bore the seed when lots are named after their crosses, so long
   as a name's own brackets pair up.
 - That names written from right to left keep their places in the outline.
