@@ -1,5 +1,64 @@
 # Reviews
 
+## 2027-01-07, second review, of the program as it was at 8c85385
+The code is the same as in the review below, so its three bugs are still open. This one looked where
+that one didn't. It found two small faults with invisible direction marks, and neither gives a wrong
+chart or loses data.
+
+### Bugs, worst first
+The commands are for bash in a UTF-8 locale.
+1. **A Hebrew or Arabic name that's taken from the outline isn't recognized.**
+
+       printf 'lot,season,seed parent,pollen parent\nאדום\n' > book.csv
+       name=$(tmp/main book.csv אדום --text | awk 'NR == 2 { print $1 }')
+       tmp/main book.csv "$name" --text
+
+   It should chart that lot, since the name is just as the program printed it. It exits with 1 and
+   `the notebook has no lot named "\xe2\x80\x8eאדום\xe2\x80\x8e"`, which shows the outline's own
+   left-to-right marks. Put that name in a parent's cell, and the whole notebook is refused. If a mark is
+   in the lot's own cell, the message gives no hint: with the rows `Roma\u200e` and `F1,2020,Roma,self`, it
+   says `the parent "Roma" has no row of its own`, though the two names look the same.
+2. **The outline shows a name's invisible direction mark as `�`.** Such marks come with pasted text.
+
+       printf 'lot,season,seed parent,pollen parent\nRoma\u200e\n' | tmp/main - $'Roma\u200e' --text
+
+   The name should read `Roma`, as it does in the notebook and in the picture. It reads `Roma�`, on every
+   line that names it. So does a Hebrew name with a right-to-left mark, U+200F. A test asks for `�` in
+   place of the override U+202E, which is fair, but these two marks override nothing.
+
+### For the owner to decide
+- **Two ditto marks can give a lot another row's parents, with no warning.** Under the header
+  `lot,season,bed,seed parent,pollen parent`, type `C,2020,",A,B` and then `D,2020,",B,A`. The chart has
+  `C = B × A`, with the cytoplasm from B, and D is gone. That's valid CSV, in which the two quotes enclose
+  one cell, so it only happens to a file that's typed by hand. In a last column for notes, the lost row
+  shows up as C's note.
+- **A lot whose parents are both unknown is called a founder.** `V,2020,?,OP` is `100.0% V`, with no
+  share for unknown pollen, though README.md says that a founder leaves both cells blank. A lot with an
+  unknown seed parent and a known pollen parent is refused, and stops every chart.
+- **"Whatever their case and spacing" in NOTES.md promises a little too much.** `PI 128216` and
+  `PI128216` are different names, and if both have rows, they're two founders of 50% each. `ΝΤΟΜΑΤΑ`
+  doesn't match `Ντομάτα`, since Greek capitals drop the accent.
+- **`-o` replaces another notebook without asking.** `tmp/main squash.csv LOT -o corn.csv` exits with 0,
+  and corn.csv is the SVG. If the notebook is piped in, the same `-o` is refused.
+- **A row of emoji can cross its box's edge,** which README.md says isn't measured. In Chromium, the
+  note `heat` with ten 🌶️ does, and with eight it doesn't.
+
+### What was tried, and held
+- The ticket's third rule, against a build of 8f56f36, from before `--short`. On 3,000 generated
+  notebooks, the picture and the outline were the same byte for byte, with and without `--makeup`.
+- Those notebooks written another way, which gave the same picture: each separator, columns in any order,
+  an extra column full of separators, and parents in capitals, with decomposed accents or with no-break
+  spaces. Later lots changed nothing, and shuffled rows changed only the order of the outline's lines.
+- 9,000 copies with damaged bytes. None crashed, and every picture was well-formed XML.
+- All 27,389 pieces of text in 400 pictures, measured in Chromium, including notes, titles, headings,
+  signs and the key. None left its box or the page, or ran into another box.
+- Odd seasons, the lines and names in messages about cycles, and lines after a cell of several lines.
+- Options in any order and spelling, links to other folders, a dangling link, a named pipe, a partly
+  read standard input and closed streams. A save that failed halfway left the earlier chart, and 80 saves
+  to one file at once left one whole chart. Neither left a stray file.
+- Exports with 16,384 columns or a million blank rows, and 200 generations of 500 lots crossed at random.
+  None took over 2 s.
+
 ## 2027-01-07, of the program as it was at aa53208
 No wrong chart was found. There are two rare ways to overwrite the notebook, and one small fault in
 matching names.
