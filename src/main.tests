@@ -34,6 +34,8 @@ fn may_be_notebook() -> CommandResult {
   refused(2, "--out isn't a chart, so it may be the notebook that's piped in")
 }
 
+fn not_a_chart() -> CommandResult { refused(2, "--out isn't a chart, so it won't be replaced") }
+
 test "an outline is printed, from a file or from standard input" with scenarios {
   with_tool(() => {
     expect run_command("book.csv F1 --text") == CommandResult { stdout: f1_outline }
@@ -58,6 +60,17 @@ test "the notebook is never overwritten" with scenarios {
     expect run_command("book.csv F1 -o ./book.csv")
       == refused(2, "--out would overwrite the notebook")
     expect read_file("book.csv") == book
+  })
+}
+
+test "another notebook isn't overwritten" with scenarios {
+  with_tool(() => {
+    header = "lot,season,seed parent,pollen parent\n"
+    write_file("squash.csv", header + "Waltham,,,\nHoneynut,,,\n20-1,2020,Waltham,Honeynut\n")
+    write_file("corn.csv", header + "Bantam,,,\nc1,2021,Bantam,self\n")
+    expect run_command("squash.csv 20-1 -o corn.csv") == not_a_chart()
+    corn = "Undated\n  Bantam = founder\n2021\n  c1 = Bantam selfed for 1 generation\n"
+    expect run_command("corn.csv c1 --text") == CommandResult { stdout: corn }
   })
 }
 

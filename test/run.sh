@@ -37,6 +37,13 @@ tr , ';' < book.csv | expect_exit 2 "$PROGRAM" /dev/stdin C -o book.csv
 expect_text err 'may be the notebook'
 cmp book.csv before.csv
 
+# The shell hands over a long here-string as a temporary file, and not as a pipe.
+{ cat book.csv; seq -f 'L%g,2020,A,self' 5000; } > long.csv
+cp long.csv before.csv
+expect_exit 2 bash -c '"$PROGRAM" - L1 -o long.csv <<< "$(cat long.csv)"'
+expect_text err "isn't a chart"
+cmp long.csv before.csv
+
 echo old > chart.svg
 expect_exit 0 "$PROGRAM" - C -o chart.svg < book.csv
 expect_text chart.svg 'Breeding scheme of C'
