@@ -1,4 +1,5 @@
 // These tests run the real main on a simulated machine.
+import sim
 import server/scenarios { CommandResult, check_all_or_nothing, read_file, run_command, write_file }
 import ./helpers { Move }
 
@@ -107,27 +108,79 @@ test "a notebook isn't overwritten by way of a pipe that renames its columns" wi
   })
 }
 
-// Whatever file a notebook is kept in, some program can turn it into the CSV that's piped in.
-test "with a pipe, a file that isn't a chart is kept" (first: u8, rest: List<u8>) with scenarios {
+// Saves F1's outline over a file with these contents, with the notebook named or piped in.
+fn save_over(contents: [u8]) -> CommandResult {
+  write_file("target", contents)
+  run_command("{each("book.csv", "-")} F1 --text -o target", input: book)
+}
+
+fn expect_kept(contents: [u8]) {
   with_tool(() => {
-    contents = [first] + rest
-    write_file("source", contents)
-    result = run_command("- F1 -o source", input: book)
-    expect scenarios.read_file_bytes("source") == contents
-    expect result == may_be_notebook()
+    result = save_over(contents)
+    expect scenarios.read_file_bytes("target") == copy contents
+    expect result == not_a_chart()
   })
 }
 
-test "with a pipe, any earlier chart or empty file is replaced" (moves: List<Move>, is_text: Bool)
-    with scenarios {
+fn any_chart_of(moves: [Move]) -> Text {
+  earlier = helpers.scheme_of_rows(helpers.breed(moves))
+  added = if each(false, true) { makeup.of(earlier) } else { none }
+  if each(false, true) { outline.render(earlier, added) } else { svg.render(earlier, added) }
+}
+
+// Whatever file a notebook is kept in, some program can turn it into CSV.
+test "a file that isn't a chart is kept" (first: u8, rest: List<u8>) with scenarios {
+  expect_kept([first] + rest)
+}
+
+test "a notebook that follows a chart in its file is kept" (moves: List<Move>) with scenarios {
+  expect_kept(any_chart_of(moves) + book)
+}
+
+test "a notebook whose first cells look like a chart is kept" with scenarios {
+  (heading, cell) = each(("<svg ", "<title>Breeding scheme of "), ("Undated", "  A = founder"))
+  expect_kept("{heading},lot,season,seed parent,pollen parent,note\n{cell},A,,,,</svg>\n")
+}
+
+test "any earlier chart or empty file is replaced" (moves: List<Move>) with scenarios {
   with_tool(() => {
-    earlier = helpers.scheme_of_rows(helpers.breed(moves))
-    added = if each(false, true) { makeup.of(earlier) } else { none }
-    chart = if is_text { outline.render(earlier, added) } else { svg.render(earlier, added) }
-    for contents in ["", chart] {
-      write_file("chart", contents)
-      expect run_command("- F1 --text -o chart", input: book) == CommandResult {}
-      expect read_file("chart") == f1_outline
+    expect save_over(each("", any_chart_of(moves))) == CommandResult {}
+    expect read_file("target") == f1_outline
+  })
+}
+
+// An editor may put a new file in the notebook's place. Or it may first empty the old one or move
+// it away, and not yet have written the new one when the run ends.
+type Saving = replaced | emptied | moved_away
+
+fn Saving.begin(self) {
+  match self {
+    :replaced => io.save("book.csv", book)
+    :emptied => io.open_to_write("book.csv").resize(0)
+    :moved_away => io.rename("book.csv", "book.csv~")
+  }
+}
+
+test "a notebook is kept, whenever an editor saves it during the run" with scenarios {
+  (saving, operation) = (each(Saving.all), each(1..=40))
+  with_tool(() => {
+    (result, saved) = sim.pause_at_file_operation(
+      operation,
+      1m,
+      () => run_command("book.csv F1 -o book.csv"),
+      _ => scenarios.main_host().run_function(() => saving.begin()),
+    )
+
+    if operation == 40 { expect saved is none }  // So no operation was left out.
+    expect read_file("book.csv") == match saving {
+      _ if saved is none => book
+      :replaced => book
+      :emptied => ""
+      :moved_away => none
+    }
+
+    if saving is :replaced {
+      expect result == refused(2, "--out would overwrite the notebook")
     }
   })
 }
