@@ -22,6 +22,7 @@
     and unknown pollen's share never goes to a founder.
 11. A label counts every generation, folded or not, and never counts on across unknown pollen.
 12. With `--makeup`, `--short` changes no lot's label, no share and no cytoplasm.
+13. `-o` never replaces a notebook, however I run it.
 
 ## Other rules
 - A lot that's named as both parents is selfed. A breeder writes `sib` for two plants of that lot.
@@ -40,8 +41,12 @@
 - A mistake anywhere in the notebook stops the chart, even if it's outside the chosen lot's history.
 - Lots' names are matched whatever their case and spacing, and the words for kinds of pollen, such as
   `self` and `OP`, can't be names.
-- If the notebook comes through a pipe, `-o` replaces only an earlier chart or an empty file, since
-  any other file could be the notebook.
+- `-o` says that it would overwrite the notebook if it's known to be that file, and otherwise that it
+  isn't a chart. A mistake in the notebook is told before either. A file that can't be read to check it
+  is left alone too, with exit code 3.
+- A chart with other text before or after it isn't an earlier chart, and nor is half of a picture.
+- `-o /dev/stdout >> log` adds to the log, and so does `/dev/stderr`. If the notebook is piped in, the
+  log has to be empty or a chart, since it could be the notebook.
 - In the outline and in a run's tooltip, a name in a script such as Hebrew or Arabic has an invisible
   left-to-right mark at each end, so that the seed parent is still shown on the left. The marks go
   inside any brackets that the outline adds.

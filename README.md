@@ -30,8 +30,11 @@ A name whose own brackets don't pair up gets the usual one pair and no other mar
 not show where it ends. `(A) × (B) × (C)` could be from seed of a lot named `(A)`, or of one named
 `A) × (B`. The picture still tells them apart.
 
-It exits with 1 for a mistake in the notebook or a lot that isn't there, 2 for a wrong command line or
-a notebook that can't be read, and 3 if the chart can't be written.
+`-o` replaces a file only if it's empty, or an earlier picture or outline. Any other file is left as it
+is. New files, devices and pipes are simply written.
+
+It exits with 1 for a mistake in the notebook or a lot that isn't there, 2 for a wrong command line, a
+notebook that can't be read or a file that `-o` won't replace, and 3 if the chart can't be written.
 
 ## The notebook
 It's a UTF-8 CSV file with a header and a row for each lot, in any order. Semicolons or tabs can stand
@@ -152,12 +155,11 @@ The makeup:
 The proofs rely on Stet's libraries, and cover only the runs that don't crash. Deciding which names are
 the same, and which seasons are later, is only tested.
 
-**Checked on every run,** before anything is written: that `-o` isn't the file that the notebook was
-read from. It's proved that the file to be written always goes through this check, but that the check
-recognizes the notebook is only tested. A pipe doesn't say which file it's from, so with one `-o`
-replaces only an earlier chart or an empty file. The check misses a long notebook that's given with the
-shell's `<<<`, and one that's saved again during the run (see REVIEWS.md). The shell's own `>` and `>>`
-aren't checked.
+**Checked on every run,** both before the notebook is read and just before the chart is saved: that `-o`
+isn't the notebook, or any other file but an empty one or an earlier chart. It's proved that the file to
+be written always goes through the last check, but that the checks tell those files apart is only
+tested. They can't see a file that another program puts under that name while the chart is being saved.
+The shell's own `>` and `>>` aren't checked.
 
 **Only tested:**
 - Splitting the file into headings and cells, and reading seasons and notes.

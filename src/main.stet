@@ -34,41 +34,77 @@ type Failure =
   | mistakes(List<Mistake>)
   | no_such_lot
   | out_is_notebook
-  | out_may_be_notebook
+  | out_is_not_chart
   | read_failed(Text)
   | write_failed(Text)
 
-// Returns the notebook's bytes, and the identity of the file that they're from, if there is one.
-fn read_input(path: Path?) -> (List<u8>, io.Stat?) {
-  if path is some(named) { return (io.reader(named).read_all(), io.stat(named)) }
+// Where the notebook is read from. Standard input is a file too, after `< notebook.csv`.
+type Input = named(Path) | redirected(io.File) | piped
 
-  // Standard input is a file too, after `< notebook.csv`.
-  if io.open_stdin() is some(file) {
-    (file.read_all(), file.stat())
-  } else {
-    (io.read_stdin(), none)
+fn open_input(path: Path?) -> Input {
+  if path is some(named) { return :named(named) }
+  if io.open_stdin() is some(file) { :redirected(file) } else { :piped }
+}
+
+fn Input.read_all(self) -> List<u8> {
+  match self {
+    :named(path) => io.reader(path).read_all()
+    :redirected(file) => file.read_all()
+    :piped => io.read_stdin()
   }
 }
 
-// Fails if saving to `out` could destroy the notebook, which was read from `source`.
-fn check_output(out: Path?, source: io.Stat?) {
-  path = out else return
-  found = io.stat(path) else return
-  if source is some(input) and found.is_same_file(input) { fail Failure.out_is_notebook }
-
-  // A pipe doesn't say which file it's from, and may have changed the contents on the way.
-  is_piped = source?.kind is not some(:file)
-  if is_piped and found.kind is :file and found.size > 0 and not is_chart(io.read(path)) {
-    fail Failure.out_may_be_notebook
+fn Input.stat(self) -> io.Stat? {
+  match self {
+    :named(path) => io.stat(path)
+    :redirected(file) => file.stat()
+    :piped => none
   }
 }
 
-fn is_chart(bytes: [u8]) -> Bool {
-  bytes.utf8() is some(text) and (svg.is_picture(text) or outline.is_outline(text))
+// Fails if there's an objection to saving to `out` now, or if there was one `earlier`.
+fn check_output(out: Path?, input: Input, earlier: Failure?) {
+  latest = objection_to(out, input) catch e { Failure.write_failed("{e}") }
+  if earlier is some(:out_is_notebook) { fail Failure.out_is_notebook }
+  if (latest else earlier) is some(failure) { fail failure }
+}
+
+fn objection_to(out: Path?, input: Input) -> Failure? {
+  path = try out
+  found = try io.stat(path)
+  source = input.stat()
+  if source?.is_same_file(found) == true { return :out_is_notebook }
+  if found.kind is not :file or found.size == 0 { return none }
+
+  // After `>> log`, a stream leads to a file, which isn't replaced. But a pipe could be from it.
+  if is_standard_stream(path) and source?.kind is some(:file) { return none }
+  if holds_chart(path) { none } else { :out_is_not_chart }
+}
+
+fn is_standard_stream(path: Path) -> Bool {
+  path.display() is "/dev/stdout" | "/dev/stderr" | "/dev/fd/1" | "/dev/fd/2" | "/proc/self/fd/1"
+    | "/proc/self/fd/2"
+}
+
+fn holds_chart(path: Path) -> Bool {
+  // Another kind of file may be too large to read whole.
+  var file = io.reader(path)
+  _ = file.fill(4096)
+  first_line = file.buffered().cut('\n').0.utf8_lossy()
+  if not (svg.is_opening(first_line) or outline.is_heading(first_line)) { return false }
+
+  file.read_all().utf8() is some(text) and (svg.is_picture(text) or outline.is_outline(text))
 }
 
 fn run(options: Options) {
-  (bytes, source) = read_input(options.notebook.path()) catch e { fail Failure.read_failed("{e}") }
+  input = open_input(options.notebook.path()) catch e { fail Failure.read_failed("{e}") }
+  out = options.out?.path()
+
+  // An editor that saves a notebook may leave it empty or missing for a moment, so one look at
+  // `out` isn't enough. What this one finds is told later, after any mistakes in the notebook.
+  objection = objection_to(out, input) catch e { Failure.write_failed("{e}") }
+
+  bytes = input.read_all() catch e { fail Failure.read_failed("{e}") }
   text = bytes.utf8() else fail Failure.read_failed("the notebook has to be saved as UTF-8")
   found = tracing.scheme_of(text, options.lot, options.short) catch e {
     fail Failure.mistakes(e.all)
@@ -82,8 +118,7 @@ fn run(options: Options) {
     svg.render(condensed, added)
   }
 
-  out = options.out?.path()
-  check_output(out, source) catch io.Error(e) { fail Failure.write_failed("{e}") }
+  check_output(out, input, objection)
   io.save_or_print(out, add => add(output)) catch e { fail Failure.write_failed("{e}") }
 }
 
@@ -102,8 +137,7 @@ fn main() -> u8 {
       }
       :no_such_lot => report(1, "the notebook has no lot named \"{options.lot}\"")
       :out_is_notebook => report(2, "--out would overwrite the notebook")
-      :out_may_be_notebook =>
-        report(2, "--out isn't a chart, so it may be the notebook that's piped in")
+      :out_is_not_chart => report(2, "--out isn't a chart, so it won't be replaced")
       :read_failed(message) => report(2, message)
       :write_failed(message) => report(3, "couldn't write the chart: {message}")
     }

@@ -22,17 +22,15 @@ const f1_outline = """
 
   """
 
+const old_outline = "Undated\n  Old = founder\n"
+
 // Runs a test's commands on a machine that starts with these files.
 fn with_tool(scene: fn()) {
-  scenarios.run(main, autostart: false, files: [("book.csv", book), ("old", "old")], scene)
+  scenarios.run(main, autostart: false, files: [("book.csv", book), ("old", old_outline)], scene)
 }
 
 fn refused(exit_code: u8, message: Str) -> CommandResult {
   CommandResult { exit_code, stderr: "scheme: {message}\n" }
-}
-
-fn may_be_notebook() -> CommandResult {
-  refused(2, "--out isn't a chart, so it may be the notebook that's piped in")
 }
 
 fn not_a_chart() -> CommandResult { refused(2, "--out isn't a chart, so it won't be replaced") }
@@ -77,7 +75,7 @@ test "another notebook isn't overwritten" with scenarios {
 
 test "a notebook that's piped in isn't overwritten" with scenarios {
   with_tool(() => {
-    expect run_command("- F1 -o book.csv", input: book) == may_be_notebook()
+    expect run_command("- F1 -o book.csv", input: book) == not_a_chart()
     expect read_file("book.csv") == book
   })
 }
@@ -89,7 +87,8 @@ test "each failure has its message and its exit code" with scenarios {
       line 7: "Red" is already on line 2
       scheme: line 8: the parent "Y" has no row of its own
       """)
-    expect read_file("old") == "old"
+    expect read_file("old") == old_outline
+    expect run_command("book.csv F9 -o book.csv").exit_code == 1
     expect run_command("x F1") == refused(2, `"x": no such file or folder`)
     expect run_command("- F1", input: [0xe9]) == refused(2, "the notebook has to be saved as UTF-8")
     expect run_command("book.csv").exit_code == 2
@@ -104,7 +103,7 @@ test "a notebook isn't overwritten by way of a pipe that renames its columns" wi
     write_file("book.csv", original)
     result = run_command("- F1 -o book.csv", input: book)
     expect read_file("book.csv") == original
-    expect result == may_be_notebook()
+    expect result == not_a_chart()
   })
 }
 

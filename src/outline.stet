@@ -47,14 +47,22 @@ fn looks_like_cross(name: Str) -> Bool {
   name.contains("×") or name.contains(" x ") or name.contains(" X ")
 }
 
-// Whether the text begins as every outline does, with a heading and a founder.
+// Whether the text begins with a heading and a founder, and has only the lines that an outline can.
 pub fn is_outline(text: Str) -> Bool {
-  (heading, some(rest)) = text.cut('\n') else return false
-  (first_step, _) = rest.cut('\n')
-  (heading == "Undated" or season.parse(heading) is not none)
+  lines = text.lines()
+  [heading, first_step, ..] = lines else return false
+  is_heading(heading)
     and first_step.starts_with("  ")
     and first_step.contains(" = founder")
+    and lines.all(line => {
+      line.is_empty()
+        or line.starts_with("  ")
+        or line.starts_with("Makeup of ")
+        or is_heading(line)
+    })
 }
+
+pub fn is_heading(line: Str) -> Bool { line == "Undated" or season.parse(line) is not none }
 
 fn describe(names: [Text], step: Step) -> Text {
   match step {

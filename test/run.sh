@@ -32,9 +32,9 @@ expect_exit 2 "$PROGRAM" book.csv C -o hard_link
 expect_exit 2 "$PROGRAM" - C -o book.csv < book.csv
 expect_text err 'would overwrite the notebook'
 cat book.csv | expect_exit 2 "$PROGRAM" - C -o book.csv
-expect_text err 'may be the notebook'
+expect_text err "isn't a chart"
 tr , ';' < book.csv | expect_exit 2 "$PROGRAM" /dev/stdin C -o book.csv
-expect_text err 'may be the notebook'
+expect_text err "isn't a chart"
 cmp book.csv before.csv
 
 # The shell hands over a long here-string as a temporary file, and not as a pipe.
@@ -44,7 +44,27 @@ expect_exit 2 bash -c '"$PROGRAM" - L1 -o long.csv <<< "$(cat long.csv)"'
 expect_text err "isn't a chart"
 cmp long.csv before.csv
 
-echo old > chart.svg
+# A file that's far larger than memory is refused like any other.
+truncate -s 100G huge
+expect_exit 2 "$PROGRAM" book.csv C -o huge
+expect_text err "isn't a chart"
+rm huge
+
+# Devices and pipes are written, and so is a stream that adds to a file.
+expect_exit 0 "$PROGRAM" book.csv C -o /dev/null
+mkfifo pipe
+timeout 60 cat pipe > piped &
+expect_exit 0 "$PROGRAM" book.csv C --text -o pipe
+wait
+expect_text piped 'C = B × A'
+echo earlier > log
+"$PROGRAM" book.csv C --text -o /dev/stdout >> log
+"$PROGRAM" book.csv A --text -o /dev/stderr 2>> log
+test "$(grep -c -e earlier -e Undated log)" = 3
+expect_exit 2 sh -c '"$PROGRAM" book.csv C -o log >> log'
+expect_exit 2 sh -c 'cat book.csv | "$PROGRAM" - C -o /dev/stdout >> book.csv'
+
+expect_exit 0 "$PROGRAM" book.csv A -o chart.svg
 expect_exit 0 "$PROGRAM" - C -o chart.svg < book.csv
 expect_text chart.svg 'Breeding scheme of C'
 
