@@ -96,6 +96,55 @@ test "a quote is read only if it's doubled in a quoted cell" {
   expect mistakes_in(header + "A\nRoma,,,,6\" fruit") == ["3: an unquoted cell contains a quote"]
 }
 
+const ditto = "a quote by itself looks like a ditto mark, so write the value out"
+
+// A mark in one of a notebook's cells, other than a lot's name. Row 0 is the header.
+data Ditto { row: u8, column: u8, space_before: Bool, space_after: Bool }
+
+test "no notebook with ditto marks is read, wherever they are" (first: Ditto, rest: List<Ditto>) {
+  (separator, ending) = (each(",", ";", "\t", "|"), each("\n", "\r\n"))
+  var rows: List<List<Text>> = [
+    ["lot", "season", "bed", "row", "seed parent", "pollen parent", "note"],
+  ]
+  for name in ["C", "D", "E"] { rows.push([name, "2020", "north", "1", "A", "B", "tall"]) }
+  expect mistakes_in(rows.map(row => row.join(separator)).join(ending)) == []
+
+  for mark in [first] + rest {
+    cell = "{" ".repeat(Int(mark.space_before))}\"{" ".repeat(Int(mark.space_after))}"
+    rows[mark.row % 4][1 + mark.column % 6] = cell
+  }
+
+  expect mistakes_in(rows.map(row => row.join(separator)).join(ending)) != []
+}
+
+fn is_taken_for_dittos(cell: Str) -> Bool {
+  mistakes = mistakes_in("{header}A,,,,\"{cell}\"")
+  expect mistakes == [] or mistakes == ["2: {ditto}"]
+  not mistakes.is_empty()
+}
+
+test is_taken_for_dittos {
+  ","              => true
+  " , "            => true
+  "\t,\u{a0}"      => true
+  ",tall,"         => true
+  "\nB,,,,"        => true
+  " \r\nB,tall\n " => true
+  ""               => false
+  "\n"             => false
+  "\ntall\n"       => false
+  ",tall"          => false
+  "tall,\nlate,"   => false
+  ";tall;"         => false
+}
+
+test "every row with ditto marks is reported, even a header or one that looks blank" {
+  text = "{header}\",\"\nA,soon\nB,,\",\nC,,\"\nD,\",\"".replace(",", each(",", "\t"))
+  soon = `3: "soon" isn't a season such as 2021, 2021 spring or 2021-2`
+  expect mistakes_in(text) == ["2: {ditto}", soon, "4: {ditto}", "6: {ditto}"]
+  expect mistakes_in(`lot;season;";";seed parent;pollen parent`) == ["1: {ditto}"]
+}
+
 test "a line that ends in CR alone is refused" {
   expect mistakes_in("{header}A\n".replace("\n", "\r")) == ["1: a CR isn't followed by an LF"]
   expect mistakes_in(header + "A\nB\rC") == ["3: a CR isn't followed by an LF"]
