@@ -39,6 +39,8 @@
   parent from `2020 spring` or `2020-1` is refused, and the message says to give the lot a season.
   No other message about a later season says that.
 - A mistake anywhere in the notebook stops the chart, even if it's outside the chosen lot's history.
+- In looking for ditto marks, any white space is a space, except a line break or the notebook's
+  separator. Every row that has them is reported, even the header or a row that's otherwise blank.
 - Lots' names are matched whatever their case and spacing, and the words for kinds of pollen, such as
   `self` and `OP`, can't be names.
 - `-o` says that it would overwrite the notebook if it's known to be that file, and otherwise that it

@@ -48,9 +48,12 @@ for the commas, and other columns are ignored.
 | `pollen parent` | A lot, `self`, or `sib` for another plant of the seed parent's lot. Naming the seed parent again means `self`. Blank, `?`, `OP`, `open` and `unknown` all mean that it isn't known. |
 | `note` | Optional. It's written under the lot's name, unless the lot is folded. |
 
-Two things are refused with their line, and aren't repaired:
+Three things are refused with their line, and aren't repaired:
 - A quote in an unquoted cell. Put the cell in quotes and double the one inside it, so that `6" fruit`
   is written `"6"" fruit"`.
+- A quoted cell that holds the notebook's separator and, spaces aside, both begins and ends with that
+  separator or a line break. That's how CSV reads two ditto marks, as in `C,2020,",",A,B`, so write the
+  value out. A real cell such as `",1,"` is refused too.
 - A line that ends in CR alone. Save the file with LF or CR LF.
 
 ## The chart
@@ -162,7 +165,7 @@ tested. They can't see a file that another program puts under that name while th
 The shell's own `>` and `>>` aren't checked.
 
 **Only tested:**
-- Splitting the file into headings and cells, and reading seasons and notes.
+- Splitting the file into headings and cells, refusing ditto marks, and reading seasons and notes.
 - That a sound notebook is accepted, that a refusal names the right line, and that a failed save
   leaves the earlier chart as it was.
 - Which crosses count as backcrosses, that runs are folded as far as they can be, and the outline's

@@ -14,7 +14,7 @@ pub data Entry { line: Int, name: Text, season: Season?, parents: Parents?, note
 pub data Mistake { line: Int, message: Text }
 pub data Mistakes { all: List<Mistake> }
 
-pub data Row { line: Int, cells: List<Text> }
+pub data Row { line: Int, cells: List<Text>, has_dittos: Bool }
 
 // A file's rows that aren't blank, as far as the first place where it isn't valid CSV. The headings
 // are in lower case, with spaces between their words.
@@ -82,8 +82,8 @@ pub fn split(text: Str) -> Sheet {
   var reader = csv.reader(text, separator)
   var sheet = Sheet { header: none, rows: [], damage: none }
   {
-    sheet.header = read_header(edit reader)
-    while next_row(edit reader) is some(row) { sheet.rows.push(row) }
+    sheet.header = read_header(edit reader, separator)
+    while next_row(edit reader, separator) is some(row) { sheet.rows.push(row) }
   } catch e {
     sheet.damage = Mistake { line: e.line, message: "{e.kind.message()}" }
   }
@@ -94,24 +94,42 @@ pub fn split(text: Str) -> Sheet {
 // The best separator finds the most of the headings that we need, or else the most cells.
 fn fit_of(separator: csv.Separator, text: Str) -> (Int, Int) {
   var reader = csv.reader(text, separator)
-  found = read_header(edit reader) catch _ { none }
+  found = read_header(edit reader, separator) catch _ { none }
   header = found else return (0, 0)
   (required_headings.count(heading => header.cells.has(heading)), header.cells.size)
 }
 
-fn read_header(edit reader: csv.Reader) -> Row? {
-  Row { line, cells } = try next_row(edit reader)
-  Row { line, cells: cells.map(cell => cell.lower_ascii().replace("_", " ").replace("-", " ")) }
+fn read_header(edit reader: csv.Reader, separator: csv.Separator) -> Row? {
+  row = try next_row(edit reader, separator)
+  cells = row.cells.map(cell => cell.lower_ascii().replace("_", " ").replace("-", " "))
+  Row { ..row, cells }
 }
 
 // Skips any rows that are blank.
-fn next_row(edit reader: csv.Reader) -> Row? {
+fn next_row(edit reader: csv.Reader, separator: csv.Separator) -> Row? {
   while reader.next() {
+    has_dittos = reader.row.any(cell => is_between_dittos(cell, separator))
     cells = reader.row.map(cell => tidy(cell))
-    if cells.any(cell => not cell.is_empty()) { return Row { line: reader.line, cells } }
+    if has_dittos or cells.any(cell => not cell.is_empty()) {
+      return Row { line: reader.line, cells, has_dittos }
+    }
   }
 
   none
+}
+
+// To CSV, two cells that are each just a quote are the ends of one quoted cell, which swallows all
+// that's between them. Only a quoted cell can hold the separator.
+fn is_between_dittos(cell: Str, separator: csv.Separator) -> Bool {
+  if not cell.has(separator) { return false }
+  edges = [Char(separator), '\n', '\r']
+  inside = unicode.trim_where(cell, char => char.is_space() and not edges.has(char))
+  edges.has(Char(inside[0])) and edges.has(Char(inside[inside.size - 1]))
+}
+
+fn refuse_dittos(row: Row) {
+  message = "a quote by itself looks like a ditto mark, so write the value out"
+  if row.has_dittos { fail Mistake { line: row.line, message } }
 }
 
 // Fails with the mistakes of all the rows, so that they can be mended in one go.
@@ -138,6 +156,7 @@ pub fn read_all(sheet: Sheet) -> List<Entry> {
 }
 
 fn find_columns(header: Row) -> Columns {
+  refuse_dittos(header)
   Columns {
     lot: required_column(header, "lot"),
     season: required_column(header, "season"),
@@ -149,7 +168,7 @@ fn find_columns(header: Row) -> Columns {
 }
 
 fn required_column(header: Row, name: Str) -> Int {
-  Row { line, cells } = header
+  Row { line, cells, .. } = header
   if cells.count(heading => heading == name) > 1 {
     fail Mistake { line, message: "the header has more than one \"{name}\" column" }
   }
@@ -164,7 +183,8 @@ fn cell_at(cells: [Text], column: Int) -> Str {
 }
 
 fn read_row(row: Row, columns: Columns) -> Entry {
-  Row { line, cells } = row
+  refuse_dittos(row)
+  Row { line, cells, .. } = row
   if cells.size > columns.count and cells[columns.count..].any(cell => not cell.is_empty()) {
     fail Mistake { line, message: "the row has more cells than the header (is a comma unquoted?)" }
   }

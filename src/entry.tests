@@ -1,4 +1,5 @@
 const header = "lot,season,seed parent,pollen parent,note\n"
+const ditto = "a quote by itself looks like a ditto mark, so write the value out"
 
 fn entries_in(text: Str) -> List<Entry> { read_all(split(text)) }
 
@@ -69,7 +70,13 @@ table Piece | text: Str {
 
 type Position = Int where 0 <= it <= 4
 
-test "whatever a spreadsheet has in another column, its export gives the same entry" (
+fn looks_like_dittos(cell: [Piece], separator: Piece) -> Bool {
+  shown = cell.filter(piece => piece == separator or piece is not :tab)
+  shown.has(separator)
+    and [shown[0], shown[shown.size - 1]].all(end => end == separator or end is :line_feed)
+}
+
+test "whatever a spreadsheet has in another column, short of dittos, it gives the same entry" (
   heading: List<Piece>,
   cell: List<Piece>,
   position: Position,
@@ -81,11 +88,24 @@ test "whatever a spreadsheet has in another column, its export gives the same en
   headings.insert(position, heading.map(piece => piece.text).join(""))
   cells.insert(position, cell.map(piece => piece.text).join(""))
 
-  var writer = csv.Writer.for_programs(each(',', ';', '\t'))
+  (byte, separator) = each((',', Piece.comma), (';', Piece.semicolon), ('\t', Piece.tab))
+  var writer = csv.Writer.for_programs(csv.Separator(byte))
   if has_blank_row { writer.write_row(List.filled(headings.size, "")) }
   writer.write_row(headings)
   writer.write_row(cells)
   text = "{if has_mark { "\u{feff}" } else { "" }}{writer.take_text()}"
+  header_line = 1 + Int(has_blank_row)
+  if looks_like_dittos(heading, separator) {
+    expect mistakes_in(text) == ["{header_line}: {ditto}"]
+    return
+  }
+
+  if looks_like_dittos(cell, separator) {
+    expect mistakes_in(text)
+      == ["{header_line + 1 + heading.count(piece => piece is :line_feed)}: {ditto}"]
+    return
+  }
+
   expect mistakes_in(text) == []
   expect entries_in(text).map(entry => (entry.name, entry.parents))
     == [("C", Parents { seed: "S", pollen: :lot("P") })]
@@ -95,8 +115,6 @@ test "a quote is read only if it's doubled in a quoted cell" {
   expect entries_in(header + `Roma,,,,"6"" fruit"`)[0].note == `6" fruit`
   expect mistakes_in(header + "A\nRoma,,,,6\" fruit") == ["3: an unquoted cell contains a quote"]
 }
-
-const ditto = "a quote by itself looks like a ditto mark, so write the value out"
 
 // A mark in one of a notebook's cells, other than a lot's name. Row 0 is the header.
 data Ditto { row: u8, column: u8, space_before: Bool, space_after: Bool }
