@@ -463,3 +463,46 @@ test "--short folds the picture too" with scenarios {
     expect not run_command("- X", input: longer).stdout.contains("Inbred")
   })
 }
+
+test "the outline's words for pollen can be written in the notebook" with scenarios {
+  rows = """
+    Kale,,,,
+    20-1,2020,Kale,unknown pollen,"curly,
+    hardy,"
+    21-1,2021,20-1,Unknown Pollen,
+    22-1,2022,21-1,its sibling,
+    """
+  expect_outline(
+    rows,
+    "22-1 --makeup",
+    """
+      Undated
+        Kale = founder
+      2020
+        20-1 = Kale × unknown pollen  (curly, hardy,)
+      2021
+        21-1 = 20-1 × unknown pollen
+      2022
+        22-1 = 21-1 × its sibling
+      Makeup of 22-1
+        25.0% Kale
+        75.0% unknown pollen
+        Cytoplasm from Kale
+
+      """,
+  )
+}
+
+test "unknown pollen can't be given a row" with scenarios {
+  input = """
+    lot,season,seed parent,pollen parent
+    Kale,,,
+    unknown pollen,,,
+    20-1,2020,Kale,unknown pollen
+    21-1,2021,20-1,unknown pollen
+    """
+  message = `line 3: "unknown pollen" is a word for a kind of pollen, so it can't name a lot`
+  with_tool(() => {
+    expect run_command("- 21-1 --text --makeup", input: input) == refused(1, message)
+  })
+}
