@@ -32,10 +32,16 @@ pub spec fn Row.under(self, heading: Str, header: Row) -> Str {
 // Whether a parent's cell is blank, or has one of the ways to say that the parent isn't known.
 pub spec fn is_unknown(cell: Str) -> Bool {
   cell.lower_ascii() is "" | "?" | "op" | "open" | "unknown"
+    or unicode.name_key(cell) == "unknown pollen"
 }
 
+pub spec fn is_sib(cell: Str) -> Bool {
+  cell.lower_ascii() == "sib" or unicode.name_key(cell) == "its sibling"
+}
+
+// No name matches the outline's words for pollen, however they're typed.
 pub spec fn is_name(cell: Str) -> Bool {
-  not is_unknown(cell) and cell.lower_ascii() is not "self" | "sib"
+  not is_unknown(cell) and not is_sib(cell) and cell.lower_ascii() != "self"
 }
 
 // Whether the parents are those in a row's two cells, in the same roles.
@@ -43,7 +49,7 @@ pub spec fn are_parents_in(parents: Parents?, seed: Str, pollen: Str) -> Bool {
   named = parents else return is_unknown(seed) and is_unknown(pollen)
   named.seed == seed and is_name(seed) and match named.pollen {
     :own => pollen.lower_ascii() == "self"
-    :sib => pollen.lower_ascii() == "sib"
+    :sib => is_sib(pollen)
     :unknown => is_unknown(pollen)
     :lot(name) => name == pollen and is_name(pollen)
   }

@@ -310,3 +310,29 @@ test "a name's direction marks stay inside its brackets" {
 
     """
 }
+
+fn outline_or_mistakes(rows: Str, name: Str) -> Text {
+  render(helpers.scheme_of(rows, name)) catch e { e.all.map(mistake => mistake.message).join("\n") }
+}
+
+// The words are taken from the outline, so this covers any that it's given later.
+test "in any case, the outline's words for pollen mean what they say, and never name a lot" (
+  capitals: u16,
+  is_spaced_out: Bool,
+) {
+  word = each("unknown", "sib")
+  original = outline_or_mistakes("A\nB,2020,A,{word}", "B")
+  printed = original.cut_text(" × ").1 else panic("B is a cross")
+  var words = ""
+  for at, char in printed.trim().char_list() {
+    words.push_char(if (capitals >> at) % 2 == 1 { unicode.upper_char(char) } else { char })
+  }
+
+  if is_spaced_out { words = words.replace(" ", " \u{a0}") }
+  for rows in ["A\nB,2020,A,#", "A\nB,2020,#,A", "B,2020,#,#"] {
+    expect outline_or_mistakes(rows.replace("#", words), "B")
+      == outline_or_mistakes(rows.replace("#", word), "B")
+  }
+
+  expect outline_or_mistakes(words, printed).ends_with("so it can't name a lot")
+}
