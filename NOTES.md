@@ -23,6 +23,7 @@
 11. A label counts every generation, folded or not, and never counts on across unknown pollen.
 12. With `--makeup`, `--short` changes no lot's label, no share and no cytoplasm.
 13. `-o` never replaces a notebook, however I run it.
+14. The outline's words for unknown pollen and for a sibling never stand for a lot.
 
 ## Other rules
 - A lot that's named as both parents is selfed. A breeder writes `sib` for two plants of that lot.

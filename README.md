@@ -45,7 +45,7 @@ for the commas, and other columns are ignored.
 | `lot` | The lot's name. Every parent needs a row of its own. |
 | `season` | When the seed was made: `2021`, `2021 spring` (summer, autumn or fall, winter), or `2021-1` to `2021-12`. Use numbers if your seasons come in another order. A founder may leave it blank. |
 | `seed parent` | The lot that bore the seed. A founder, such as a bought variety, leaves both parents blank. |
-| `pollen parent` | A lot, `self`, or `sib` for another plant of the seed parent's lot. Naming the seed parent again means `self`. Blank, `?`, `OP`, `open` and `unknown` all mean that it isn't known. |
+| `pollen parent` | A lot, `self`, or `sib` or `its sibling` for another plant of the seed parent's lot. Naming the seed parent again means `self`. Blank, `?`, `OP`, `open`, `unknown` and `unknown pollen` all mean that it isn't known. These words can be in any case, and none can name a lot. |
 | `note` | Optional. It's written under the lot's name, unless the lot is folded. |
 
 Three things are refused with their line, and aren't repaired:

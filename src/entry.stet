@@ -233,7 +233,11 @@ fn read_pollen(cell: Str) -> Pollen {
   // Only the word "self" says that a plant pollinated itself. A blank cell doesn't.
   claim (result is :own) == (cell.lower_ascii() == "self")
 
+  // The outline's words are matched as names are, so that they can never find a lot.
+  key = unicode.name_key(cell)
   match cell.lower_ascii() {
+    _ if key == "unknown pollen" => :unknown
+    _ if key == "its sibling" => :sib
     "self" => :own
     "sib" => :sib
     "" | "?" | "op" | "open" | "unknown" => :unknown

@@ -24,10 +24,10 @@ test "shares that print alike are in their exact order" {
 }
 
 test "unknown pollen is last however large it is, and is never a founder's" {
-  var rows = "unknown pollen\nL0,2000,unknown pollen,?\n"
+  var rows = "Kale\nL0,2000,Kale,?\n"
   for n in 1..=20 { rows.add("L{n},2000,L{n - 1},?\n") }
   expect makeup_of_x(rows + "X,2001,L20,self")
-    == ["<0.1% unknown pollen", ">99.9% unknown pollen", "Cytoplasm from unknown pollen"]
+    == ["<0.1% Kale", ">99.9% unknown pollen", "Cytoplasm from Kale"]
 }
 
 test "the makeup's names have direction marks, and no codes for the terminal" {
