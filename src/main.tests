@@ -506,3 +506,27 @@ test "unknown pollen can't be given a row" with scenarios {
     expect run_command("- 21-1 --text --makeup", input: input) == refused(1, message)
   })
 }
+
+test "names with invisible marks are found, and shown without them" with scenarios {
+  rows = """
+    Roma\u{200e},,,,plum\u{200f}
+    F0,2019\u{200e},Roma,self\u{200b},
+    Wild\u{61c},2018,,,
+    אדום\u{200f},2020,F0,\u{200b}Wild,
+    """
+  expect_outline(
+    rows,
+    "\u{200e}אדום\u{200e}",
+    """
+      Undated
+        Roma = founder  (plum)
+      2018
+        Wild = founder
+      2019
+        F0 = Roma selfed for 1 generation
+      2020
+        \u{200e}אדום\u{200e} = F0 × Wild
+
+      """,
+  )
+}
