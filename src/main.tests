@@ -218,6 +218,30 @@ test "ditto marks are refused, by the line where their row begins" with scenario
   })
 }
 
+table Mark      | text: Str {
+  left_to_right | "\u{200e}"
+  right_to_left | "\u{200f}"
+  arabic        | "\u{61c}"
+  zero_width    | "\u{200b}"
+}
+
+fn with_marks(text: Str, marks: [(u16, Mark)]) -> Text {
+  var pieces = text.char_list().map(char => "{char}")
+  for (position, mark) in marks { pieces.insert(Int(position) % (pieces.size + 1), mark.text) }
+  pieces.join("")
+}
+
+test "marks change nothing, anywhere in the notebook or the lot" (marks: List<(u16, Mark)>)
+    with scenarios {
+  sound = "\u{feff}{book}\r\n\n\"Big  שני\",2022 fall,Sibs,self,\"6\"\" fruit\""
+  (input, lot) = each((sound, "big שני"), (sound, "Typo"), (book + "\nX,2022,\",\",F1", "X"))
+  options = each("", "--text")
+  with_tool(() => {
+    expect run_command("- '{with_marks(lot, marks)}' {options}", input: with_marks(input, marks))
+      == run_command("- '{lot}' {options}", input: input)
+  })
+}
+
 // `rows` are a notebook's, without its header.
 fn expect_outline(rows: Str, args: Str, expected: Str) {
   input = "lot,season,seed parent,pollen parent,note\n{rows}"

@@ -336,3 +336,36 @@ test "in any case, the outline's words for pollen mean what they say, and never 
 
   expect outline_or_mistakes(words, printed).ends_with("so it can't name a lot")
 }
+
+table Letter | text: Str {
+  latin      | "a"
+  hebrew     | "ש"
+  arabic     | "ع"
+  accent     | "\u{301}"
+  space      | " "
+  no_break   | "\u{a0}"
+  sign       | "×"
+  bracket    | "("
+  mark       | "\u{200f}"
+  zero_width | "\u{200b}"
+  joiner     | "\u{200d}"
+  order_mark | "\u{feff}"
+}
+
+test "a name that's copied from the start of a line finds the same lot" (
+  before: List<Letter>,
+  after: List<Letter>,
+) {
+  name = [before, after].map(part => part.map(letter => letter.text).join("")).join("1")
+  text = render(helpers.scheme_of(name, name))
+  copied = text.lines()[1].trim_prefix("  ").trim_suffix(" = founder")
+  expect render(helpers.scheme_of(name, copied)) == text
+  expect render(helpers.scheme_of("{name}\nX,2020,{copied},{copied}", "X"))
+    == render(helpers.scheme_of("{name}\nX,2020,{name},self", "X"))
+}
+
+test "other invisible characters are part of a name" {
+  name = "A{each("\u{ad}", "\u{200c}", "\u{200d}", "\u{2060}", "\u{feff}")}B"
+  expect render(helpers.scheme_of("AB\n{name}\nX,2020,{name},AB", "X"))
+    .ends_with(" = {name} × AB\n")
+}
