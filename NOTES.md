@@ -24,6 +24,7 @@
 12. With `--makeup`, `--short` changes no lot's label, no share and no cytoplasm.
 13. `-o` never replaces a notebook, however I run it.
 14. The outline's words for unknown pollen and for a sibling never stand for a lot.
+15. A name that I copy from the start of an outline's line finds that same lot, unless it shows a `�`.
 
 ## Other rules
 - A lot that's named as both parents is selfed. A breeder writes `sib` for two plants of that lot.

@@ -48,6 +48,10 @@ for the commas, and other columns are ignored.
 | `pollen parent` | A lot, `self`, or `sib` or `its sibling` for another plant of the seed parent's lot. Naming the seed parent again means `self`. Blank, `?`, `OP`, `open`, `unknown` and `unknown pollen` all mean that it isn't known. These words can be in any case, and none can name a lot. |
 | `note` | Optional. It's written under the lot's name, unless the lot is folded. |
 
+The invisible marks U+200E, U+200F, U+061C and U+200B are ignored, in the notebook and in the lot on the
+command line. Other invisible characters count. A name that's copied from the start of an outline's line
+finds the same lot, unless it shows a `�`. If it begins with `-`, give it last, after `--`.
+
 Three things are refused with their line, and aren't repaired:
 - A quote in an unquoted cell. Put the cell in quotes and double the one inside it, so that `6" fruit`
   is written `"6"" fruit"`.
@@ -181,6 +185,7 @@ The shell's own `>` and `>>` aren't checked.
 - That the outline shows which parent bore the seed when lots are named after their crosses, so long
   as a name's own brackets pair up.
 - That names written from right to left keep their places in the outline.
+- That invisible marks are ignored, and that a name copied from the outline finds its lot.
 - The SVG itself, including its labels, counts, signs and key. A script follows the lines of 300
   charts, and checks them against their notebooks. Those have sibling crosses, unknown pollen, every
   kind of season, notes and long names. It reads each again with `--makeup`, and checks the

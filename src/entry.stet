@@ -77,13 +77,24 @@ pub spec fn are_read_from(entries: [Entry], sheet: Sheet) -> Bool {
     and every id, entry in entries { is_read_from(entry, header, sheet.rows[id]) }
 }
 
-// Trims the text, and leaves one space between its words.
-pub fn tidy(text: Str) -> Text { unicode.words(text).join(" ") }
+// Drops the direction marks and the zero-width space, which come unseen with pasted text.
+pub fn without_marks(text: Str) -> Text {
+  if text.is_ascii() { return text }
+  text
+    .replace("\u{200e}", "")
+    .replace("\u{200f}", "")
+    .replace("\u{61c}", "")
+    .replace("\u{200b}", "")
+}
+
+// Drops any marks, trims the text, and leaves one space between its words.
+pub fn tidy(text: Str) -> Text { unicode.words(without_marks(text)).join(" ") }
 
 const separators: List<csv.Separator> = [',', ';', '\t', '|']
 const required_headings: List<Text> = ["lot", "season", "seed parent", "pollen parent"]
 
-pub fn split(text: Str) -> Sheet {
+pub fn split(contents: Str) -> Sheet {
+  text = without_marks(contents)  // A mark may be outside a cell's quotes, too.
   separator = separators.max_by(each => fit_of(each, text)) else panic("there are separators")
   var reader = csv.reader(text, separator)
   var sheet = Sheet { header: none, rows: [], damage: none }

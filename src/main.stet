@@ -135,7 +135,8 @@ fn main() -> u8 {
         for mistake in all { _ = report(1, "line {mistake.line}: {mistake.message}") }
         1
       }
-      :no_such_lot => report(1, "the notebook has no lot named \"{options.lot}\"")
+      :no_such_lot =>
+        report(1, "the notebook has no lot named \"{entry.without_marks(options.lot)}\"")
       :out_is_notebook => report(2, "--out would overwrite the notebook")
       :out_is_not_chart => report(2, "--out isn't a chart, so it won't be replaced")
       :read_failed(message) => report(2, message)
