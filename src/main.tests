@@ -554,3 +554,12 @@ test "names with invisible marks are found, and shown without them" with scenari
       """,
   )
 }
+
+test "Turkish names are found in another case, and shown as their own rows spell them"
+    with scenarios {
+  expect_outline(
+    "Kırmızı,,,\nSivri,2019,,\nİpek,2020,KIRMIZI,SİVRİ\n",
+    "ipek",
+    "Undated\n  Kırmızı = founder\n2019\n  Sivri = founder\n2020\n  İpek = Kırmızı × Sivri\n",
+  )
+}
