@@ -46,6 +46,51 @@ test "a name is found whatever its case and spacing" {
   expect parse(header + "A").history_of("B") is none
 }
 
+// The ways to write each letter. No two letters share one.
+table Letter   | spellings: Str {
+  i            | "i ı I İ I\u{307} i\u{307}"
+  i_circumflex | "î Î i\u{302} ı\u{302} İ\u{302}"
+  i_dot_below  | "ị Ị ı\u{323} İ\u{323} Ị\u{307}"
+  z            | "z Z"
+  z_dot        | "ż Ż z\u{307}"
+  s            | "s S"
+  s_cedilla    | "ş Ş S\u{327}"
+}
+
+fn spelled(letters: [(Letter, u8)], shift: Int) -> Text {
+  var name = "L"
+  for (letter, choice) in letters {
+    spellings = letter.spellings.words().list()
+    name.add(spellings[(Int(choice) + shift) % spellings.size])
+  }
+
+  name
+}
+
+test "names match just if they have the same letters, however those are written" (
+  start: List<(Letter, u8)>,
+  one: (Letter, u8),
+  other: (Letter, u8),
+  shift: u8,
+) {
+  (name, typed) = (spelled(start + [one], 0), spelled(start + [other], shift))
+  if one.0 == other.0 {
+    expect history(name, typed)[0].name == name
+    expect history("{name}\nX,2020,{typed},{typed}", "X").map(lot => lot.name) == [name, "X"]
+    expect mistakes_in("{name}\n{typed}") == ["3: \"{typed}\" is already on line 2"]
+  } else {
+    expect parse(header + name).history_of(typed) is none
+    expect mistakes_in("{name}\n{typed}") == []
+  }
+}
+
+test "no lot's name matches the outline's words for a sibling" {
+  name = each("İTS SİBLİNG", "ıts sıblıng")
+  expect mistakes_in(name)
+    == ["2: \"{name}\" is a word for a kind of pollen, so it can't name a lot"]
+  expect origin_with_pollen(name) == :cross(0, 0)
+}
+
 test "entries that contradict each other are refused" {
   rows = """
     A,2021 summer
