@@ -43,8 +43,11 @@
 - A mistake anywhere in the notebook stops the chart, even if it's outside the chosen lot's history.
 - In looking for ditto marks, any white space is a space, except a line break or the notebook's
   separator. Every row that has them is reported, even the header or a row that's otherwise blank.
-- Lots' names are matched whatever their case and spacing, and the words for kinds of pollen, such as
-  `self` and `OP`, can't be names.
+- Lots' names are matched whatever their case, and however many spaces are around or between their
+  words. `i`, `ı`, `I` and `İ` are one letter, and a name is shown as its own row spells it.
+- The words for kinds of pollen, such as `self` and `OP`, can't be names. `unknown pollen` and
+  `its sibling` are matched as names are, so `İTS SİBLİNG` is one of them. The shorter words are matched
+  in ASCII letters only, so `Sıb` is a name, though `SIB` in a parent's cell is still the word.
 - `-o` says that it would overwrite the notebook if it's known to be that file, and otherwise that it
   isn't a chart. A mistake in the notebook is told before either. A file that can't be read to check it
   is left alone too, with exit code 3.

@@ -48,6 +48,10 @@ for the commas, and other columns are ignored.
 | `pollen parent` | A lot, `self`, or `sib` or `its sibling` for another plant of the seed parent's lot. Naming the seed parent again means `self`. Blank, `?`, `OP`, `open`, `unknown` and `unknown pollen` all mean that it isn't known. These words can be in any case, and none can name a lot. |
 | `note` | Optional. It's written under the lot's name, unless the lot is folded. |
 
+Names are matched whatever their case, and each is shown as its own row spells it. For Turkish, `i`, `ı`,
+`I` and `İ` count as one letter. So `KIRMIZI` finds `Kırmızı`, but two lots can't be named `Kır` and
+`Kir`: they're refused as one name twice.
+
 The invisible marks U+200E, U+200F, U+061C and U+200B are ignored, in the notebook and in the lot on the
 command line. Other invisible characters count. A name that's copied from the start of an outline's line
 finds the same lot, unless it shows a `�`. If it begins with `-`, give it last, after `--`.

@@ -31,12 +31,11 @@ pub spec fn Row.under(self, heading: Str, header: Row) -> Str {
 
 // Whether a parent's cell is blank, or has one of the ways to say that the parent isn't known.
 pub spec fn is_unknown(cell: Str) -> Bool {
-  cell.lower_ascii() is "" | "?" | "op" | "open" | "unknown"
-    or unicode.name_key(cell) == "unknown pollen"
+  cell.lower_ascii() is "" | "?" | "op" | "open" | "unknown" or name_key(cell) == "unknown pollen"
 }
 
 pub spec fn is_sib(cell: Str) -> Bool {
-  cell.lower_ascii() == "sib" or unicode.name_key(cell) == "its sibling"
+  cell.lower_ascii() == "sib" or name_key(cell) == "its sibling"
 }
 
 // No name matches the outline's words for pollen, however they're typed.
@@ -89,6 +88,29 @@ pub fn without_marks(text: Str) -> Text {
 
 // Drops any marks, trims the text, and leaves one space between its words.
 pub fn tidy(text: Str) -> Text { unicode.words(without_marks(text)).join(" ") }
+
+const dot_above = '\u{307}'
+
+// Two names match if they have the same key. Turkish pairs i with İ and ı with I, and other
+// languages pair i with I, so all four are one letter.
+pub fn name_key(name: Str) -> Text {
+  folded = unicode.name_key(name)
+  if folded.is_ascii() { return folded }
+
+  // By now İ is an i and a separate dot, with any accent that's below the letter between them.
+  var key = "", is_on_i = false
+  for char in unicode.nfd(folded).replace("ı", "i").chars {
+    if is_on_i and char == dot_above { continue }
+    is_on_i = char == 'i' or (is_on_i and is_sorted_before_dot(char))
+    key.push_char(char)
+  }
+
+  key
+}
+
+fn is_sorted_before_dot(char: Char) -> Bool {
+  unicode.nfd("{dot_above}{char}") == "{char}{dot_above}"
+}
 
 const separators: List<csv.Separator> = [',', ';', '\t', '|']
 const required_headings: List<Text> = ["lot", "season", "seed parent", "pollen parent"]
@@ -245,7 +267,7 @@ fn read_pollen(cell: Str) -> Pollen {
   claim (result is :own) == (cell.lower_ascii() == "self")
 
   // The outline's words are matched as names are, so that they can never find a lot.
-  key = unicode.name_key(cell)
+  key = name_key(cell)
   match cell.lower_ascii() {
     _ if key == "unknown pollen" => :unknown
     _ if key == "its sibling" => :sib
