@@ -78,13 +78,11 @@ pub spec fn are_read_from(entries: [Entry], sheet: Sheet) -> Bool {
 
 // Drops the direction marks and the zero-width space, which come unseen with pasted text.
 pub fn without_marks(text: Str) -> Text {
-  if text.is_ascii() { return text }
-  text
-    .replace("\u{200e}", "")
-    .replace("\u{200f}", "")
-    .replace("\u{61c}", "")
-    .replace("\u{200b}", "")
+  if text.is_ascii() or not text.chars.any(is_mark) { return text }
+  unicode.split_where(text, is_mark).join("")
 }
+
+fn is_mark(char: Char) -> Bool { char is '\u{200e}' | '\u{200f}' | '\u{61c}' | '\u{200b}' }
 
 // Drops any marks, trims the text, and leaves one space between its words.
 pub fn tidy(text: Str) -> Text { unicode.words(without_marks(text)).join(" ") }
@@ -95,7 +93,9 @@ const dot_above = '\u{307}'
 // languages pair i with I, so all four are one letter.
 pub fn name_key(name: Str) -> Text {
   folded = unicode.name_key(name)
-  if folded.is_ascii() { return folded }
+  if folded.is_ascii() or folded.chars.all(char => char != 'ı' and char != dot_above) {
+    return folded
+  }
 
   // By now İ is an i and a separate dot, with any accent that's below the letter between them.
   var key = "", is_on_i = false
@@ -105,7 +105,7 @@ pub fn name_key(name: Str) -> Text {
     key.push_char(char)
   }
 
-  key
+  unicode.name_key(key)
 }
 
 fn is_sorted_before_dot(char: Char) -> Bool {
