@@ -89,13 +89,12 @@ pub fn tidy(text: Str) -> Text { unicode.words(without_marks(text)).join(" ") }
 
 const dot_above = '\u{307}'
 
-// Two names match if they have the same key. Turkish pairs i with İ and ı with I, and other
+// Two tidy names match if they have the same key. Turkish pairs i with İ and ı with I, and other
 // languages pair i with I, so all four are one letter.
 pub fn name_key(name: Str) -> Text {
+  if name.is_ascii() { return name.lower_ascii() }
   folded = unicode.name_key(name)
-  if folded.is_ascii() or folded.chars.all(char => char != 'ı' and char != dot_above) {
-    return folded
-  }
+  if folded.chars.all(char => char != 'ı' and char != dot_above) { return folded }
 
   // By now İ is an i and a separate dot, with any accent that's below the letter between them.
   var key = "", is_on_i = false

@@ -38,10 +38,15 @@ proof fn unknown_pollen_is_kept(chart: Scheme, entries: [Entry], sheet: Sheet) {
       }
     } by {
       prove entry.is_read_from(entries[at], header, row)
+      unknown_is_nothing_else(row.under("pollen parent", header))
     }
 
     prove every id, lot in chart.lots {
       if lot.origin is :founder { chart.steps[id] is some(:founder) }
     }
   }
+}
+
+proof fn unknown_is_nothing_else(cell: Str) {
+  claim if entry.is_unknown(cell) { not entry.is_sib(cell) and cell.lower_ascii() != "self" }
 }
