@@ -1,10 +1,7 @@
 # Notes
 
 ## Open questions about the spec
-- **Should `--short` fold a year of unknown pollen?** Such a row names a seed parent and no other lot,
-  but in a selfing or inbred step it would be read as a selfing, against rule 4. So it's drawn as a
-  cross with unknown pollen, and the generations on each side of it are folded separately. Folding it
-  would need a third count on the step.
+None.
 
 ## Rules that must always hold
 1. The parent that bore the seed is on the left of every cross.
@@ -27,6 +24,11 @@
 15. A name that I copy from the start of an outline's line finds that same lot, unless it shows a `�`.
 
 ## Other rules
+- A row may leave off its last cells, which count as blank, so a file that's cut short may not be
+  noticed.
+- A lot whose parents are both unknown is a founder.
+- Accents matter in names, and so does whether there's a space: `PI 128216` isn't `PI128216`.
+- `--short` doesn't fold a year of unknown pollen.
 - A lot that's named as both parents is selfed. A breeder writes `sib` for two plants of that lot.
 - The first cross isn't a backcross. Donor × R, and then three more crosses to R, is drawn as one
   cross and a run of 3 generations, as in the usual "BC3".

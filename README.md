@@ -44,13 +44,17 @@ for the commas, and other columns are ignored.
 |-|-|
 | `lot` | The lot's name. Every parent needs a row of its own. |
 | `season` | When the seed was made: `2021`, `2021 spring` (summer, autumn or fall, winter), or `2021-1` to `2021-12`. Use numbers if your seasons come in another order. A founder may leave it blank. |
-| `seed parent` | The lot that bore the seed. A founder, such as a bought variety, leaves both parents blank. |
+| `seed parent` | The lot that bore the seed. A founder, such as a bought variety, leaves both parents blank. A lot whose parents are both unknown is a founder too. |
 | `pollen parent` | A lot, `self`, or `sib` or `its sibling` for another plant of the seed parent's lot. Naming the seed parent again means `self`. Blank, `?`, `OP`, `open`, `unknown` and `unknown pollen` all mean that it isn't known. These words can be in any case, and none can name a lot. |
 | `note` | Optional. It's written under the lot's name, unless the lot is folded. |
 
-Names are matched whatever their case, and each is shown as its own row spells it. For Turkish, `i`, `ı`,
-`I` and `İ` count as one letter. So `KIRMIZI` finds `Kırmızı`, but two lots can't be named `Kır` and
-`Kir`: they're refused as one name twice.
+A row may leave off its last cells, which count as blank. So a file that's cut short may not be noticed:
+`C,2020,A` is from unknown pollen, and `C,2020` is a founder.
+
+Names are matched whatever their case, and each is shown as its own row spells it. Accents matter, and so
+does whether there's a space: `PI 128216` isn't `PI128216`. For Turkish, `i`, `ı`, `I` and `İ` count as
+one letter. So `KIRMIZI` finds `Kırmızı`, but two lots can't be named `Kır` and `Kir`: they're refused as
+one name twice.
 
 The invisible marks U+200E, U+200F, U+061C and U+200B are ignored, in the notebook and in the lot on the
 command line. Other invisible characters count. A name that's copied from the start of an outline's line
@@ -84,7 +88,7 @@ selfing step, and a single sibling cross is still drawn as a cross.
 
 Three things break a line:
 - A lot that's also used elsewhere in the chart, which is always drawn.
-- Unknown pollen, which would otherwise be taken for a selfing.
+- A year of unknown pollen, which is never folded, since it would be taken for a selfing.
 - A cross of two lots, however closely they're related.
 
 Backcrosses are found and folded as they are without `--short`, and `--makeup` gives the same labels,
@@ -134,6 +138,8 @@ Your lot's history:
   pollen parent that its row gives.
 - A lot is only selfed if its pollen cell says `self` or names its seed parent again. A lot from
   unknown pollen is never folded, or shown as selfed.
+- No lot is named `unknown pollen`, `its sibling` or any other word for a kind of pollen, and a parent's
+  cell with such a word never stands for a lot of that name.
 - No chart is printed or saved if two rows have one name, a parent has no row or a later season, a
   lot is its own ancestor, or a year has both named and numbered seasons.
 

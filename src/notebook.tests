@@ -46,6 +46,17 @@ test "a name is found whatever its case and spacing" {
   expect parse(header + "A").history_of("B") is none
 }
 
+test "accents matter in a name, and so does whether there's a space" {
+  (name, typed) = each(("PI 128216", "PI128216"), ("Ντομάτα", "ΝΤΟΜΑΤΑ"), ("Rosé", "Rose"))
+  expect parse(header + name).history_of(typed) is none
+  expect mistakes_in("{name}\n{typed}") == []
+}
+
+test "a lot whose parents are both unknown or left off is a founder" {
+  row = each("V,2020,?,OP", "V,2020,unknown,unknown pollen", "V,2020")
+  expect history(row, "V").map(lot => lot.origin) == [:founder]
+}
+
 // The ways to write each letter. No two letters share one.
 table Letter   | spellings: Str {
   i            | "i ı I İ I\u{307} i\u{307}"

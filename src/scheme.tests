@@ -142,7 +142,7 @@ test "a lot that's used elsewhere splits an inbred line, and each part is its ow
 }
 
 test "unknown pollen breaks an inbred line, so that it can't be taken for a selfing" {
-  pollen = each("", "?", "OP", "open", "unknown")
+  pollen = each("", "?", "OP", "open", "unknown", "unknown pollen")
   rows = "S1,2020,A,sib\nS2,2021,S1,self\nO,2022,S2,{pollen}\nS3,2023,O,self\nX,2024,S3,sib"
   expect short_steps_to("X", rows) == [
     "S2 = A inbred for 2 generations, 1 by sibling cross, through S1",
