@@ -54,6 +54,10 @@ test "whatever fails, the saved chart is the old one or the new one" with scenar
   with_tool(() => check_all_or_nothing("book.csv F1 -o old"))
 }
 
+test "two runs that save to one file at once both succeed, and leave a whole chart" with scenarios {
+  with_tool(() => scenarios.check_concurrent("book.csv F1 -o old", "book.csv Sibs --text -o old"))
+}
+
 test "the notebook is never overwritten" with scenarios {
   with_tool(() => {
     expect run_command("book.csv F1 -o ./book.csv")
