@@ -188,6 +188,52 @@ test "a notebook is kept, whenever an editor saves it during the run" with scena
   })
 }
 
+table Target | contents: Str {
+  empty      | ""
+  chart      | old_outline
+  other      | book
+  unreadable | "private"
+}
+
+fn Target.put_in_place(self) {
+  scenarios.main_host().edit_disk(disk => {
+    disk.denied = if self is :unreadable { ["target"] } else { [] }
+    disk.write_file("target", @contents)
+  })
+}
+
+// Saves F1's outline over a file that changes while the run is waiting for its notebook. Returns
+// the exit code, having checked that the file is replaced only if that's 0.
+fn exit_code_if_changed(first: Target, last: Target) -> Int? {
+  first.put_in_place()
+  tool = scenarios.start_command("- F1 --text -o target")
+  expect tool.wait_for_exit(1s) is none
+  last.put_in_place()
+  tool.type_text(book)
+  tool.close_input()
+  exit_code = tool.wait_for_exit(1m)
+  expect read_file("target") == if exit_code == 0 { f1_outline } else { last.contents }
+  exit_code
+}
+
+test "a file is replaced only if it's empty or a chart at both looks" with scenarios {
+  (harmless, also_harmless) = (each(Target.empty, :chart), each(Target.empty, :chart))
+  with_tool(() => {
+    expect exit_code_if_changed(harmless, also_harmless) == 0
+    expect exit_code_if_changed(:other, harmless) == 2
+    expect exit_code_if_changed(harmless, :other) == 2
+    expect exit_code_if_changed(:unreadable, harmless) == 3
+    expect exit_code_if_changed(harmless, :unreadable) == 3
+  })
+}
+
+test "if both looks object to a file, it's refused for what the last one found" with scenarios {
+  with_tool(() => {
+    expect exit_code_if_changed(:unreadable, :other) == 2
+    expect exit_code_if_changed(:other, :unreadable) == 3
+  })
+}
+
 test "--makeup puts a label after the name that begins a line, and the shares at the end"
     with scenarios {
   with_tool(() => {
