@@ -47,23 +47,6 @@ fn looks_like_cross(name: Str) -> Bool {
   name.contains("×") or name.contains(" x ") or name.contains(" X ")
 }
 
-// Whether the text begins with a heading and a founder, and has only the lines that an outline can.
-pub fn is_outline(text: Str) -> Bool {
-  lines = text.lines()
-  [heading, first_step, ..] = lines else return false
-  is_heading(heading)
-    and first_step.starts_with("  ")
-    and first_step.contains(" = founder")
-    and lines.all(line => {
-      line.is_empty()
-        or line.starts_with("  ")
-        or line.starts_with("Makeup of ")
-        or is_heading(line)
-    })
-}
-
-pub fn is_heading(line: Str) -> Bool { line == "Undated" or season.parse(line) is not none }
-
 fn describe(names: [Text], step: Step) -> Text {
   match step {
     :founder => "founder"

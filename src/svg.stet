@@ -86,17 +86,6 @@ pub fn render(scheme: Scheme, makeup: Makeup? = none) -> Text {
   picture.xml()
 }
 
-// Whether the text begins and ends as every picture does.
-pub fn is_picture(text: Str) -> Bool {
-  (first_line, some(rest)) = text.cut('\n') else return false
-  is_opening(first_line)
-    and rest.starts_with("<title>Breeding scheme of ")
-    and rest.cut_text("</svg>").1?.is_blank() == true
-}
-
-// No notebook can begin this way, since its first cell would be unquoted and have a quote.
-pub fn is_opening(line: Str) -> Bool { line.starts_with(`<svg xmlns="`) }
-
 fn summary_of(scheme: Scheme) -> Text {
   lots = scheme.lots.size.with_noun("lot", "lots")
   folded = scheme.steps.count(step => step is none)
