@@ -1,6 +1,7 @@
 // Reads the rows of a notebook's CSV file, each by itself. The notebook module links them up.
 import csv
 import unicode
+import ./naming
 import ./season { Season }
 
 // `sib` is another plant of the seed parent's lot.
@@ -31,11 +32,12 @@ pub spec fn Row.under(self, heading: Str, header: Row) -> Str {
 
 // Whether a parent's cell is blank, or has one of the ways to say that the parent isn't known.
 pub spec fn is_unknown(cell: Str) -> Bool {
-  cell.lower_ascii() is "" | "?" | "op" | "open" | "unknown" or name_key(cell) == "unknown pollen"
+  cell.lower_ascii() is "" | "?" | "op" | "open" | "unknown"
+    or naming.name_key(cell) == "unknown pollen"
 }
 
 pub spec fn is_sib(cell: Str) -> Bool {
-  cell.lower_ascii() == "sib" or name_key(cell) == "its sibling"
+  cell.lower_ascii() == "sib" or naming.name_key(cell) == "its sibling"
 }
 
 // No name matches the outline's words for pollen, however they're typed.
@@ -76,46 +78,11 @@ pub spec fn are_read_from(entries: [Entry], sheet: Sheet) -> Bool {
     and every id, entry in entries { is_read_from(entry, header, sheet.rows[id]) }
 }
 
-// Drops the direction marks and the zero-width space, which come unseen with pasted text.
-pub fn without_marks(text: Str) -> Text {
-  if text.is_ascii() or not text.chars.any(is_mark) { return text }
-  unicode.split_where(text, is_mark).join("")
-}
-
-fn is_mark(char: Char) -> Bool { char is '\u{200e}' | '\u{200f}' | '\u{61c}' | '\u{200b}' }
-
-// Drops any marks, trims the text, and leaves one space between its words.
-pub fn tidy(text: Str) -> Text { unicode.words(without_marks(text)).join(" ") }
-
-const dot_above = '\u{307}'
-
-// Two tidy names match if they have the same key. Turkish pairs i with İ and ı with I, and other
-// languages pair i with I, so all four are one letter.
-pub fn name_key(name: Str) -> Text {
-  if name.is_ascii() { return name.lower_ascii() }
-  folded = unicode.name_key(name)
-  if folded.chars.all(char => char != 'ı' and char != dot_above) { return folded }
-
-  // By now İ is an i and a separate dot, with any accent that's below the letter between them.
-  var key = "", is_on_i = false
-  for char in unicode.nfd(folded).replace("ı", "i").chars {
-    if is_on_i and char == dot_above { continue }
-    is_on_i = char == 'i' or (is_on_i and is_sorted_before_dot(char))
-    key.push_char(char)
-  }
-
-  unicode.name_key(key)
-}
-
-fn is_sorted_before_dot(char: Char) -> Bool {
-  unicode.nfd("{dot_above}{char}") == "{char}{dot_above}"
-}
-
 const separators: List<csv.Separator> = [',', ';', '\t', '|']
 const required_headings: List<Text> = ["lot", "season", "seed parent", "pollen parent"]
 
 pub fn split(contents: Str) -> Sheet {
-  text = without_marks(contents)  // A mark may be outside a cell's quotes, too.
+  text = naming.without_marks(contents)  // A mark may be outside a cell's quotes, too.
   separator = separators.max_by(each => fit_of(each, text)) else panic("there are separators")
   var reader = csv.reader(text, separator)
   var sheet = Sheet { header: none, rows: [], damage: none }
@@ -147,7 +114,7 @@ fn read_header(edit reader: csv.Reader, separator: csv.Separator) -> Row? {
 fn next_row(edit reader: csv.Reader, separator: csv.Separator) -> Row? {
   while reader.next() {
     has_dittos = reader.row.any(cell => is_between_dittos(cell, separator))
-    cells = reader.row.map(cell => tidy(cell))
+    cells = reader.row.map(cell => naming.tidy(cell))
     if has_dittos or cells.any(cell => not cell.is_empty()) {
       return Row { line: reader.line, cells, has_dittos }
     }
@@ -266,7 +233,7 @@ fn read_pollen(cell: Str) -> Pollen {
   claim (result is :own) == (cell.lower_ascii() == "self")
 
   // The outline's words are matched as names are, so that they can never find a lot.
-  key = name_key(cell)
+  key = naming.name_key(cell)
   match cell.lower_ascii() {
     _ if key == "unknown pollen" => :unknown
     _ if key == "its sibling" => :sib

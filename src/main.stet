@@ -5,6 +5,7 @@ import system
 import ./entry { Mistake }
 import ./input { Input }
 import ./makeup
+import ./naming
 import ./outline
 import ./overwrite { Objection }
 import ./svg
@@ -78,7 +79,7 @@ fn main() -> u8 {
         1
       }
       :no_such_lot =>
-        report(1, "the notebook has no lot named \"{entry.without_marks(options.lot)}\"")
+        report(1, "the notebook has no lot named \"{naming.without_marks(options.lot)}\"")
       :out_refused(:notebook) => report(2, "--out would overwrite the notebook")
       :out_refused(:not_chart) => report(2, "--out isn't a chart, so it won't be replaced")
       :read_failed(message) => report(2, message)

@@ -1,6 +1,7 @@
 // Links a notebook's entries to their parents, checks that they agree, and traces a lot's history.
 import graph
 import ./entry { Entry, Mistake, Mistakes }
+import ./naming
 import ./pedigree { Lot, Origin, Pedigree }
 import ./season { Season }
 
@@ -8,14 +9,14 @@ part proofs/notebook
 
 pub type Notebook {
   lots: List<Lot>,          // These are in the file's order.
-  ids: Map<Text, Int>,      // The keys come from `entry.name_key`.
+  ids: Map<Text, Int>,      // The keys come from `naming.name_key`.
   oldest_first: List<Int>,  // By season, and with parents before their offspring.
   pub readonly entries: ProofOnly<List<Entry>>,
 }
   claim are_linked(@lots, @entries), is_index_of(@ids, @entries), has_every_name(@ids, @entries)
   claim is_parents_first(@oldest_first, @lots), is_by_season(@oldest_first, @lots)
 
-pub spec fn is_same_name(a: Str, b: Str) -> Bool { entry.name_key(a) == entry.name_key(b) }
+pub spec fn is_same_name(a: Str, b: Str) -> Bool { naming.name_key(a) == naming.name_key(b) }
 
 pub spec fn is_named(names: [Text], id: Int, name: Str) -> Bool {
   0 <= id < names.size and is_same_name(names[id], name)
@@ -83,7 +84,7 @@ pub fn of(entries: [Entry]) -> Notebook {
   for id in 0..entries.size {
     invariant if mistakes.is_empty() {
       lots.size == id and every at, lot in lots {
-        is_linked(lot, entries, at) and ids.get(entry.name_key(entries[at].name)) == at
+        is_linked(lot, entries, at) and ids.get(naming.name_key(entries[at].name)) == at
       }
     }
 
@@ -131,9 +132,9 @@ pub spec fn is_traced_from(lots: [Lot], entries: [Entry]) -> Bool {
 
 // Returns none if there's no such lot.
 pub fn Notebook.history_of(self, name: Str) -> Pedigree? {
-  claim (result is not none) == @entries.any(each => is_same_name(each.name, entry.tidy(name)))
+  claim (result is not none) == @entries.any(each => is_same_name(each.name, naming.tidy(name)))
   claim if result is some(history) {
-    is_same_name(history.lots[history.lots.size - 1].name, entry.tidy(name))
+    is_same_name(history.lots[history.lots.size - 1].name, naming.tidy(name))
   }
 
   // Each lot has the parents that its entry names, in the same roles, and no lot is there twice.
@@ -152,7 +153,7 @@ pub fn Notebook.history_of(self, name: Str) -> Pedigree? {
     }
   }
 
-  chosen = try @ids.get(entry.name_key(entry.tidy(name)))
+  chosen = try @ids.get(naming.name_key(naming.tidy(name)))
   is_in_history = @mark_history(chosen)
   var lots = List<Lot>(), new_ids = List.filled(@lots.size, -1)
   spec var sources = List<Int>()
@@ -224,10 +225,10 @@ fn parent_graph(lots: [Lot]) -> graph.Graph {
 // If several entries have one name, this finds the first of them.
 fn index_by_name(entries: [Entry]) -> Map<Text, Int> {
   claim is_index_of(result, entries)
-  claim every each in entries { result.has(entry.name_key(each.name)) }
+  claim every each in entries { result.has(naming.name_key(each.name)) }
 
   var ids = Map<Text, Int>()
-  for id, each in entries { _ = ids.get_or_insert(entry.name_key(each.name), id) }
+  for id, each in entries { _ = ids.get_or_insert(naming.name_key(each.name), id) }
 
   ids
 }
@@ -235,10 +236,10 @@ fn index_by_name(entries: [Entry]) -> Map<Text, Int> {
 fn link(entries: [Entry], ids: Map<Text, Int>, id: Int) -> Lot {
   proved require is_index_of(ids, entries)
   claim if succeeds { is_linked(result, entries, id) }
-  claim if succeeds and ids.get(entry.name_key(entries[id].name)) is some(first) { first == id }
+  claim if succeeds and ids.get(naming.name_key(entries[id].name)) is some(first) { first == id }
 
   Entry { line, name, season, parents, note } = entries[id]
-  if ids.get(entry.name_key(name)) is some(first) and first != id {
+  if ids.get(naming.name_key(name)) is some(first) and first != id {
     fail Mistake { line, message: "\"{name}\" is already on line {entries[first].line}" }
   }
 
@@ -263,7 +264,7 @@ fn link(entries: [Entry], ids: Map<Text, Int>, id: Int) -> Lot {
 // A parent has to have a row, or a misspelled name would silently cut its history short.
 fn find_parent(entries: [Entry], ids: Map<Text, Int>, child: Entry, name: Str) -> Int {
   line = child.line
-  id = ids.get(entry.name_key(name))
+  id = ids.get(naming.name_key(name))
     else fail Mistake { line, message: "the parent \"{name}\" has no row of its own" }
   if entries[id].season is some(made) and made.order() > season.order_of(child.season) {
     var message = "the parent \"{name}\" is from a later season, {made.label}"

@@ -1,5 +1,6 @@
 // Takes a notebook from its text to one lot's scheme, and states the rules that span those steps.
 import ./entry { Entry, Row, Sheet }
+import ./naming
 import ./notebook
 import ./pedigree { Lot }
 import ./scheme { Scheme }
@@ -52,7 +53,7 @@ pub fn scheme_of(text: Str, name: Str, is_short: Bool = false) -> Scheme? {
   claim if succeeds { notebook.of(entry.read_all(entry.split(text))) succeeds }
 
   claim if succeeds and result is some(found) {
-    notebook.is_same_name(found.lots[found.lots.size - 1].name, entry.tidy(name))
+    notebook.is_same_name(found.lots[found.lots.size - 1].name, naming.tidy(name))
   }
 
   claim if succeeds and result is some(found) { are_rows_of(found.lots, entry.split(text)) }

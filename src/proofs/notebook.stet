@@ -3,12 +3,12 @@ part of notebook
 
 spec fn is_index_of(ids: Map<Text, Int>, entries: [Entry]) -> Bool {
   every key, id in ids {
-    0 <= id < entries.size and key == entry.name_key(entries[id].name)
+    0 <= id < entries.size and key == naming.name_key(entries[id].name)
   }
 }
 
 spec fn has_every_name(ids: Map<Text, Int>, entries: [Entry]) -> Bool {
-  every id, each in entries { ids.get(entry.name_key(each.name)) == id }
+  every id, each in entries { ids.get(naming.name_key(each.name)) == id }
 }
 
 spec fn is_linked(lot: Lot, entries: [Entry], id: Int) -> Bool {
