@@ -1,7 +1,9 @@
+import csv
+
 const header = "lot,season,seed parent,pollen parent,note\n"
 const ditto = "a quote by itself looks like a ditto mark, so write the value out"
 
-fn entries_in(text: Str) -> List<Entry> { read_all(split(text)) }
+fn entries_in(text: Str) -> List<Entry> { read_all(spreadsheet.split(text)) }
 
 fn mistakes_in(text: Str) -> List<Text> {
   _ = entries_in(text) catch e {

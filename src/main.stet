@@ -2,9 +2,9 @@
 import cli
 import io
 import system
-import ./entry { Mistake }
 import ./input { Input }
 import ./makeup
+import ./mistake { Mistake }
 import ./naming
 import ./outline
 import ./overwrite { Objection }

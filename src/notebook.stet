@@ -1,6 +1,7 @@
 // Links a notebook's entries to their parents, checks that they agree, and traces a lot's history.
 import graph
-import ./entry { Entry, Mistake, Mistakes }
+import ./entry { Entry }
+import ./mistake { Mistake, Mistakes }
 import ./naming
 import ./pedigree { Lot, Origin, Pedigree }
 import ./season { Season }

@@ -1,6 +1,8 @@
+import ./spreadsheet
+
 const header = "lot,season,seed parent,pollen parent\n"
 
-fn parse(text: Str) -> Notebook { of(entry.read_all(entry.split(text))) }
+fn parse(text: Str) -> Notebook { of(entry.read_all(spreadsheet.split(text))) }
 
 fn history(rows: Str, name: Str) -> List<Lot> {
   (parse(header + rows).history_of(name) else panic("the test names one of its lots")).lots

@@ -1,9 +1,10 @@
 // Takes a notebook from its text to one lot's scheme, and states the rules that span those steps.
-import ./entry { Entry, Row, Sheet }
+import ./entry { Entry }
 import ./naming
 import ./notebook
 import ./pedigree { Lot }
 import ./scheme { Scheme }
+import ./spreadsheet { Row, Sheet }
 
 part proofs/tracing
 
@@ -50,16 +51,20 @@ spec fn keeps_unknown_pollen(chart: Scheme, sheet: Sheet) -> Bool {
 // Returns none if the notebook has no such lot.
 pub fn scheme_of(text: Str, name: Str, is_short: Bool = false) -> Scheme? {
   // The whole notebook passes its checks, and not just the lot's history.
-  claim if succeeds { notebook.of(entry.read_all(entry.split(text))) succeeds }
+  claim if succeeds {
+    notebook.of(entry.read_all(spreadsheet.split(text))) succeeds
+  }
 
   claim if succeeds and result is some(found) {
     notebook.is_same_name(found.lots[found.lots.size - 1].name, naming.tidy(name))
   }
 
-  claim if succeeds and result is some(found) { are_rows_of(found.lots, entry.split(text)) }
-  claim if succeeds and result is some(found) { keeps_unknown_pollen(found, entry.split(text)) }
+  claim if succeeds and result is some(found) { are_rows_of(found.lots, spreadsheet.split(text)) }
+  claim if succeeds and result is some(found) {
+    keeps_unknown_pollen(found, spreadsheet.split(text))
+  }
 
-  sheet = entry.split(text)
+  sheet = spreadsheet.split(text)
   entries = entry.read_all(sheet)
   book = notebook.of(entries)
   history = try book.history_of(name)
