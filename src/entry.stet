@@ -127,7 +127,7 @@ fn read_row(row: Row, columns: Columns) -> Entry {
 
   name = cell_at(cells, columns.lot)
   if name.is_empty() { fail Mistake { line, message: "the lot has no name" } }
-  if read_pollen(name) is not :lot(_) {
+  if reserved_word(name) is not none {
     fail Mistake {
       line,
       message: "\"{name}\" is a word for a kind of pollen, so it can't name a lot",
@@ -153,24 +153,33 @@ fn read_season(cell: Str, line: Int) -> Season? {
 }
 
 fn read_parents(seed: Str, pollen_cell: Str, line: Int) -> Parents? {
-  pollen = read_pollen(pollen_cell)
-  if read_pollen(seed) is :lot(_) { return Parents { seed, pollen } }
-  if read_pollen(seed) is :unknown and pollen is :unknown { return none }
-  fail Mistake { line, message: "the seed parent has to be the name of a lot" }
+  pollen = reserved_word(pollen_cell) else Pollen.lot(pollen_cell)
+  match reserved_word(seed) {
+    none => Parents { seed, pollen }
+    some(:unknown) if pollen is :unknown => none
+    some(_) => fail Mistake { line, message: "the seed parent has to be the name of a lot" }
+  }
 }
 
-fn read_pollen(cell: Str) -> Pollen {
+// The kind of pollen that a cell stands for, or none if it's the name of a lot.
+fn reserved_word(cell: Str) -> Pollen? {
   // Only the word "self" says that a plant pollinated itself. A blank cell doesn't.
-  claim (result is :own) == (cell.lower_ascii() == "self")
+  claim (result is some(:own)) == (cell.lower_ascii() == "self")
 
-  // The outline's words are matched as names are, so that they can never find a lot.
-  key = naming.name_key(cell)
-  match cell.lower_ascii() {
-    _ if key == "unknown pollen" => :unknown
-    _ if key == "its sibling" => :sib
-    "self" => :own
-    "sib" => :sib
-    "" | "?" | "op" | "open" | "unknown" => :unknown
-    else => :lot(cell)
-  }
+  short_word(cell.lower_ascii()) else outline_phrase(naming.name_key(cell))
+}
+
+// These are matched in ASCII letters only, so "Sıb" is a name.
+table short_word(lower_case: Str) -> Pollen? {
+  "self"                                   => :own
+  "sib"                                    => :sib
+  "" or "?" or "op" or "open" or "unknown" => :unknown
+  else                                     => none
+}
+
+// The outline's words are matched as names are, so that they can never find a lot.
+table outline_phrase(key: Str) -> Pollen? {
+  "unknown pollen" => :unknown
+  "its sibling"    => :sib
+  else             => none
 }

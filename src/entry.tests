@@ -37,10 +37,13 @@ test "every way to say that the pollen isn't known" {
     == Parents { seed: "A", pollen: :unknown }
 }
 
-test read_pollen {
+fn pollen_in(cell: Str) -> Pollen? { entries_in("{header}B,2020,A,{cell}")[0].parents?.pollen }
+
+test pollen_in {
   "Self"    => :own
   "SIB"     => :sib
   "Selfish" => :lot("Selfish")
+  "Sıb"     => :lot("Sıb")
 }
 
 test "a spreadsheet's export is read, whatever its separator and the order of its columns" {
