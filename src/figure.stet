@@ -24,6 +24,7 @@ pub spec fn is_on_its_side(shape: Shape, side: Side, origin: Origin) -> Bool {
   match origin {
     :cross(seed, pollen) =>
       (side is :left and names(shape, seed)) or (side is :right and names(shape, pollen))
+    :sibling_cross(parent) => side is :left | :right and names(shape, parent)
     :open(seed) =>
       (side is :left and names(shape, seed)) or (side is :right and shape is :unknown_pollen)
     :founder | :selfed(_) => false
@@ -51,7 +52,7 @@ pub spec fn belongs_above(above: Shape, shape: Shape, scheme: Scheme) -> Bool {
   match step.origin() {
     :founder => false
     :selfed(parent) => names(above, parent)
-    :open(_) | :cross(_, _) => above == :cross(id)
+    :sibling_cross(_) | :open(_) | :cross(_, _) => above == :cross(id)
   }
 }
 
@@ -159,14 +160,13 @@ fn inputs_of(shape: Shape, scheme: Scheme, first_users: [Int?]) -> Inputs {
     :lot(id) | :run(id) => match scheme.step_of(id).origin() {
       :founder => :zero
       :selfed(parent) => :one(shape_of_parent(parent, id, first_users))
-      :open(_) | :cross(_, _) => :one(:cross(id))
+      :sibling_cross(_) | :open(_) | :cross(_, _) => :one(:cross(id))
     }
     :cross(id) => match scheme.step_of(id).origin() {
+      :sibling_cross(parent) => :two(shape_of_parent(parent, id, first_users), :repeat(parent))
       :open(seed) => :two(shape_of_parent(seed, id, first_users), :unknown_pollen)
-      :cross(seed, pollen) => :two(
-        shape_of_parent(seed, id, first_users),
-        if pollen == seed { :repeat(pollen) } else { shape_of_parent(pollen, id, first_users) },
-      )
+      :cross(seed, pollen) =>
+        :two(shape_of_parent(seed, id, first_users), shape_of_parent(pollen, id, first_users))
       :founder | :selfed(_) => panic("a cross has two parents")
     }
   }

@@ -38,10 +38,10 @@ spec fn counts_on(generations: [Generation], id: Int, origin: Origin) -> Bool {
   origin.has_parents_before(id) and match origin {
     :founder | :open(_) => own is :unlabeled
     :selfed(parent) => is_one_on(own, generations[parent])
-    :cross(seed, pollen) if seed == pollen => if generations[seed] is :unlabeled | :selfed(_) {
-      own == generations[seed]
+    :sibling_cross(parent) => if generations[parent] is :unlabeled | :selfed(_) {
+      own == generations[parent]
     } else {
-      is_one_on(own, generations[seed])
+      is_one_on(own, generations[parent])
     }
     :cross(seed, pollen) => match own {
       :unlabeled | :selfed(_) => false
@@ -75,7 +75,8 @@ pub fn of_each(scheme: Scheme) -> List<Generation> {
     (generation, head): (Generation, Int) = match lot.origin {
       :founder | :open(_) => (:unlabeled, id)
       :selfed(parent) => (generations[parent].after_selfing(), heads[parent])
-      :cross(seed, pollen) if seed == pollen or are_sister_f1s(seed, pollen, lots, generations) =>
+      :sibling_cross(parent) => (generations[parent].after_sibling_cross(), heads[parent])
+      :cross(seed, pollen) if are_sister_f1s(seed, pollen, lots, generations) =>
         (generations[seed].after_sibling_cross(), heads[seed])
       :cross(seed, pollen) if charted[id] == pollen or goes_back_to(seed, pollen, lots, heads) =>
         (generations[seed].after_backcross(counts_as(pollen, lots, heads)), id)

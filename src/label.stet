@@ -32,9 +32,7 @@ pub fn of(shape: Shape, scheme: Scheme, makeup: Makeup? = none) -> Label {
       var lines: List<Line> = [Line { text: lot.name, style: :name }]
       if makeup?.label_of(id) is some(text) { lines.push(Line { text, style: :generation }) }
       if lot.origin is :founder { lines.push(detail("founder")) }
-      if lot.origin.is_sibling_cross() and scheme.step_of(id) is not :run(_) {
-        lines.push(detail("sibling cross"))
-      }
+      if scheme.step_of(id) is :sibling_cross(_) { lines.push(detail("sibling cross")) }
 
       if not lot.note.is_empty() {
         rows = wrapping.at_spaces(lot.note, note_width, text => F64(width_of(text, :detail)))

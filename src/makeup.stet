@@ -42,7 +42,7 @@ spec fn gave_cytoplasm(founder: Int, id: Int, lots: [Lot]) -> Bool {
   lot = lots.get(id) else return false
   match lot.origin {
     :founder => id == founder
-    :selfed(seed) | :open(seed) | :cross(seed, _) =>
+    :selfed(seed) | :sibling_cross(seed) | :open(seed) | :cross(seed, _) =>
       0 <= seed < id and gave_cytoplasm(founder, seed, lots)
   }
 }
@@ -116,7 +116,10 @@ fn cytoplasm_source(scheme: Scheme) -> Int {
   claim gave_cytoplasm(result, scheme.lots.size - 1, scheme.lots)
 
   var at = scheme.lots.size - 1
-  while scheme.lots[at].origin is :selfed(seed) | :open(seed) | :cross(seed, _) {
+  while scheme.lots[at].origin is :selfed(seed)
+      | :sibling_cross(seed)
+      | :open(seed)
+      | :cross(seed, _) {
     invariant every founder: Int {
       gave_cytoplasm(founder, at, scheme.lots)
         == gave_cytoplasm(founder, scheme.lots.size - 1, scheme.lots)

@@ -29,8 +29,8 @@ pub spec fn agrees_with(lot: Lot, names: [Text], entry: Entry) -> Bool {
   if lot.season != entry.season or lot.note != entry.note { return false }
   named = entry.parents else return lot.origin is :founder
   match (lot.origin, named.pollen) {
-    (:open(seed), :unknown) | (:selfed(seed), :own) => is_named(names, seed, named.seed)
-    (:cross(seed, pollen), :sib) => is_named(names, seed, named.seed) and pollen == seed
+    (:open(seed), :unknown) | (:selfed(seed), :own) | (:sibling_cross(seed), :sib) =>
+      is_named(names, seed, named.seed)
     (:selfed(seed), :lot(name)) =>
       is_named(names, seed, named.seed) and is_same_name(named.seed, name)
     (:cross(seed, pollen), :lot(name)) => is_named(names, seed, named.seed)
@@ -190,7 +190,7 @@ fn Notebook.mark_history(self, chosen: Int) -> List<Bool> {
     if not is_marked[id] { continue }
     match @lots[id].origin {
       :founder => {}
-      :selfed(parent) | :open(parent) => is_marked[parent] = true
+      :selfed(parent) | :sibling_cross(parent) | :open(parent) => is_marked[parent] = true
       :cross(seed, pollen) => {
         is_marked[seed] = true
         is_marked[pollen] = true
@@ -248,9 +248,10 @@ fn link(entries: [Entry], ids: Map<Text, Int>, id: Int) -> Lot {
     seed = find_parent(entries, ids, entries[id], named.seed)
     match named.pollen {
       :own => :selfed(seed)
-      :sib => :cross(seed, seed)
+      :sib => :sibling_cross(seed)
       :unknown => :open(seed)
       :lot(pollen_name) => {
+        // Naming the seed parent again is another way to say "self".
         pollen = find_parent(entries, ids, entries[id], pollen_name)
         if pollen == seed { :selfed(seed) } else { :cross(seed, pollen) }
       }

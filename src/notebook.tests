@@ -38,7 +38,7 @@ fn origin_with_pollen(pollen: Str) -> Origin { history("A\nB,2020,A,{pollen}", "
 test origin_with_pollen {
   "self" => :selfed(0)
   "a"    => :selfed(0)
-  "sib"  => :cross(0, 0)
+  "sib"  => :sibling_cross(0)
   ""     => :open(0)
   "?"    => :open(0)
 }
@@ -101,7 +101,7 @@ test "no lot's name matches the outline's words for a sibling" {
   name = each("İTS SİBLİNG", "ıts sıblıng")
   expect mistakes_in(name)
     == ["2: \"{name}\" is a word for a kind of pollen, so it can't name a lot"]
-  expect origin_with_pollen(name) == :cross(0, 0)
+  expect origin_with_pollen(name) == :sibling_cross(0)
 }
 
 test "entries that contradict each other are refused" {

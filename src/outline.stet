@@ -51,7 +51,7 @@ fn describe(names: [Text], step: Step) -> Text {
   match step {
     :founder => "founder"
     :open(seed) => "{names[seed]} × unknown pollen"
-    :cross(seed, pollen) if seed == pollen => "{names[seed]} × its sibling"
+    :sibling_cross(parent) => "{names[parent]} × its sibling"
     :cross(seed, pollen) => "{names[seed]} × {names[pollen]}"
     :run(run) => describe_run(names, run)
   }

@@ -17,12 +17,18 @@ pub type Method =
 pub data Run { method: Method, start: Int, made: List<Int>, sibling_crosses: Int }
 
 // How a lot that's shown was made.
-pub type Step = founder | open(seed: Int) | cross(seed: Int, pollen: Int) | run(Run)
+pub type Step =
+  | founder
+  | sibling_cross(parent: Int)
+  | open(seed: Int)
+  | cross(seed: Int, pollen: Int)
+  | run(Run)
 
 // There's a step for each lot, which is none if the lot is folded into a run.
 pub type Scheme { pub readonly lots: List<Lot>, pub readonly steps: List<Step?> }
   claim @steps.size == @lots.size, @lots.size > 0, pedigree.are_ancestors_of_last(@lots)
   claim every id, lot in @lots { lot.origin.has_parents_before(id) }
+  claim pedigree.crosses_have_two_lots(@lots)
 
   // Each step has the notebook's parents in the notebook's roles, and a run's counts are exact.
   claim every id, step in @steps {
@@ -120,6 +126,7 @@ pub fn Step.is_inbred(self) -> Bool { self is :run(run) and run.method is :inbre
 pub fn Step.origin(self) -> Origin {
   match self {
     :founder => :founder
+    :sibling_cross(parent) => :sibling_cross(parent)
     :open(seed) => :open(seed)
     :cross(seed, pollen) => :cross(seed, pollen)
     :run(run) => match run.method {
@@ -134,7 +141,7 @@ pub fn Step.origin(self) -> Origin {
 spec fn is_generation(origin: Origin, method: Method, previous: Int) -> Bool {
   match method {
     :selfing => origin is :selfed(parent) and parent == previous
-    :inbreeding => origin == :selfed(previous) or origin == :cross(previous, previous)
+    :inbreeding => origin == :selfed(previous) or origin == :sibling_cross(previous)
     :backcross(recurrent, :seed) =>
       origin is :cross(seed, pollen) and seed == recurrent and pollen == previous
     :backcross(recurrent, :pollen) =>
@@ -157,7 +164,7 @@ spec fn is_unbroken(lots: [Lot], method: Method, start: Int, made: [Int]) -> Boo
 // Whether an inbred run has as many sibling crosses as it says, and the rest are selfings. With no
 // sibling cross, or with just one and nothing else, it would have to be another kind of step.
 spec fn counts_both_kinds(run: Run, lots: [Lot]) -> Bool {
-  run.sibling_crosses == run.made.count(id => lots[id].origin is :cross(_, _))
+  run.sibling_crosses == run.made.count(id => lots[id].origin is :sibling_cross(_))
     and run.made.size - run.sibling_crosses == run.made.count(id => lots[id].origin is :selfed(_))
     and run.sibling_crosses > 0
     and run.made.size > 1
@@ -252,6 +259,7 @@ fn fold(history: Pedigree, is_short: Bool) -> List<Step?> {
 }
 
 fn find_links(lots: [Lot], is_short: Bool) -> List<Link?> {
+  proved require pedigree.crosses_have_two_lots(lots)
   claim are_links_for(result, lots)
   claim is_short or every link in result { link?.method is not some(:inbreeding) }
 
@@ -268,11 +276,7 @@ fn find_links(lots: [Lot], is_short: Bool) -> List<Link?> {
 fn link_of(origin: Origin, lots: [Lot], before_selfing: [Int], is_short: Bool) -> Link? {
   match origin {
     :selfed(previous) => Link { method: if is_short { :inbreeding } else { :selfing }, previous }
-    :cross(seed, pollen) if seed == pollen => if is_short {
-      Link { method: :inbreeding, previous: seed }
-    } else {
-      none
-    }
+    :sibling_cross(previous) if is_short => Link { method: :inbreeding, previous }
     :cross(seed, pollen) if is_backcross(seed, pollen, lots, before_selfing) => Link {
       method: :backcross(pollen, :pollen),
       previous: seed,
@@ -281,7 +285,7 @@ fn link_of(origin: Origin, lots: [Lot], before_selfing: [Int], is_short: Bool) -
       method: :backcross(seed, :seed),
       previous: pollen,
     }
-    :founder | :open(_) | :cross(_, _) => none
+    :founder | :sibling_cross(_) | :open(_) | :cross(_, _) => none
   }
 }
 
@@ -322,10 +326,11 @@ fn find_offspring(lots: [Lot]) -> List<Offspring> {
 
     match lot.origin {
       :founder => {}
-      :selfed(parent) | :open(parent) => found[parent] = found[parent].plus(child)
+      :selfed(parent) | :sibling_cross(parent) | :open(parent) =>
+        found[parent] = found[parent].plus(child)
       :cross(seed, pollen) => {
         found[seed] = found[seed].plus(child)
-        if pollen != seed { found[pollen] = found[pollen].plus(child) }
+        found[pollen] = found[pollen].plus(child)
       }
     }
   }
@@ -346,6 +351,7 @@ fn step_for(id: Int, lots: [Lot], links: [Link?], is_hidden: [Bool]) -> Step {
 
   last = links[id] else return match lots[id].origin {
     :founder => :founder
+    :sibling_cross(parent) => :sibling_cross(parent)
     :open(seed) => :open(seed)
     :cross(seed, pollen) => :cross(seed, pollen)
     :selfed(_) => panic("a selfed lot has a link")
@@ -361,11 +367,11 @@ fn step_for(id: Int, lots: [Lot], links: [Link?], is_hidden: [Bool]) -> Step {
     start = (links[start] else panic("a hidden lot has a link")).previous
   }
 
-  sibling_crosses = made.count(each => lots[each].origin.is_sibling_cross())
+  sibling_crosses = made.count(each => lots[each].origin is :sibling_cross(_))
   run = Run { method: last.method, start, made, sibling_crosses }
   match run.method {
     :inbreeding if sibling_crosses == 0 => :run(Run { ..run, method: :selfing })
-    :inbreeding if run.generations() == 1 => :cross(start, start)
+    :inbreeding if run.generations() == 1 => :sibling_cross(start)
     else => :run(run)
   }
 }

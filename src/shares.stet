@@ -20,7 +20,7 @@ pub spec fn units_from(source: Source, lots: [Lot], id: Int, scale: Int) -> Int 
   if not lot.origin.has_parents_before(id) { return 0 }
   match lot.origin {
     :founder => if source is :founder(own) and own == id { big.power(2, scale) } else { 0 }
-    :selfed(parent) => units_from(source, lots, parent, scale)
+    :selfed(parent) | :sibling_cross(parent) => units_from(source, lots, parent, scale)
     :cross(seed, pollen) =>
       units_from(source, lots, seed, scale - 1) + units_from(source, lots, pollen, scale - 1)
     :open(seed) => units_from(source, lots, seed, scale - 1)
@@ -87,8 +87,7 @@ fn Shares.hand_back(edit self, id: Int, origin: Origin) {
 
   match origin {
     :founder => {}
-    :selfed(parent) => @give(parent, @take_from(id))
-    :cross(seed, pollen) if seed == pollen => @give(seed, @take_from(id))
+    :selfed(parent) | :sibling_cross(parent) => @give(parent, @take_from(id))
     :cross(seed, pollen) => {
       half = @take_from(id).half()
       @give(seed, half)

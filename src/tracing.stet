@@ -22,7 +22,7 @@ spec fn is_row_of(lot: Lot, lots: [Lot], row: Row, header: Row) -> Bool {
       :selfed(seed) => notebook.is_named(names, seed, seed_cell)
         and (pollen_cell.lower_ascii() == "self"
           or (entry.is_name(pollen_cell) and notebook.is_same_name(seed_cell, pollen_cell)))
-      :cross(seed, pollen) if seed == pollen =>
+      :sibling_cross(seed) =>
         notebook.is_named(names, seed, seed_cell) and entry.is_sib(pollen_cell)
       :cross(seed, pollen) => notebook.is_named(names, seed, seed_cell)
         and entry.is_name(pollen_cell)

@@ -18,11 +18,10 @@ spec fn expected_inputs(shape: Shape, scheme: Scheme, first_users: [Int?]) -> In
     :founder => :zero
     :selfed(parent) => :one(expected_parent(parent, id, first_users))
     _ if shape is not :cross(_) => :one(:cross(id))
+    :sibling_cross(parent) => :two(expected_parent(parent, id, first_users), :repeat(parent))
     :open(seed) => :two(expected_parent(seed, id, first_users), :unknown_pollen)
-    :cross(seed, pollen) => :two(
-      expected_parent(seed, id, first_users),
-      if pollen == seed { :repeat(pollen) } else { expected_parent(pollen, id, first_users) },
-    )
+    :cross(seed, pollen) =>
+      :two(expected_parent(seed, id, first_users), expected_parent(pollen, id, first_users))
   }
 }
 
@@ -38,8 +37,8 @@ spec fn is_in_scheme(shape: Shape, scheme: Scheme) -> Bool {
   match shape {
     :lot(id) | :repeat(id) => scheme.steps.get(id) is some(some(_))
     :run(id) => scheme.steps.get(id) is some(some(:run(_)))
-    :cross(id) =>
-      scheme.steps.get(id) is some(some(step)) and step.origin() is :open(_) | :cross(_, _)
+    :cross(id) => scheme.steps.get(id) is some(some(step))
+      and step.origin() is :sibling_cross(_) | :open(_) | :cross(_, _)
     :unknown_pollen => true
   }
 }

@@ -9,7 +9,7 @@ part of shares
 spec fn halves_from(origin: Origin, parent: Int) -> Int {
   match origin {
     :founder => 0
-    :selfed(seed) => if seed == parent { 2 } else { 0 }
+    :selfed(seed) | :sibling_cross(seed) => if seed == parent { 2 } else { 0 }
     :open(seed) => if seed == parent { 1 } else { 0 }
     :cross(seed, pollen) =>
       (if seed == parent { 1 } else { 0 }) + (if pollen == parent { 1 } else { 0 })
@@ -86,7 +86,7 @@ proof fn units_double(source: Source, lots: [Lot], id: Int, scale: Int) {
   if not lot.origin.has_parents_before(id) { return }
   match lot.origin {
     :founder => {}
-    :selfed(parent) => units_double(source, lots, parent, scale)
+    :selfed(parent) | :sibling_cross(parent) => units_double(source, lots, parent, scale)
     :open(seed) => units_double(source, lots, seed, scale - 1)
     :cross(seed, pollen) => {
       units_double(source, lots, seed, scale - 1)
@@ -99,7 +99,11 @@ proof fn units_double(source: Source, lots: [Lot], id: Int, scale: Int) {
 spec fn inherited(end: Int, origin: Origin, source: Source?, lots: [Lot]) -> Int {
   match origin {
     :founder => 0
-    :selfed(seed) => if seed < end { 2 * value_of(source, lots, seed) } else { 0 }
+    :selfed(seed) | :sibling_cross(seed) => if seed < end {
+      2 * value_of(source, lots, seed)
+    } else {
+      0
+    }
     :open(seed) => if seed < end { value_of(source, lots, seed) } else { 0 }
     :cross(seed, pollen) => (if seed < end { value_of(source, lots, seed) } else { 0 })
       + (if pollen < end { value_of(source, lots, pollen) } else { 0 })
