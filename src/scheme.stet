@@ -70,8 +70,14 @@ pub data Rank { season: (Int, Int), generation: Int }
 
 pub Rank is Ordered
 
-// One generation of a run, and the lot that it carried on from.
+// One generation of a run, and the lot that it carried on from. A sibling cross has a link only in
+// a short scheme, and its method is `:inbreeding`.
 data Link { method: Method, previous: Int }
+
+// Generations can be in one run if their methods have the same family.
+fn Method.family(self) -> Method {
+  if self is :selfing { :inbreeding } else { self }
+}
 
 pub fn Run.generations(self) -> Int { @made.size }
 
@@ -275,7 +281,7 @@ fn find_links(lots: [Lot], is_short: Bool) -> List<Link?> {
 
 fn link_of(origin: Origin, lots: [Lot], before_selfing: [Int], is_short: Bool) -> Link? {
   match origin {
-    :selfed(previous) => Link { method: if is_short { :inbreeding } else { :selfing }, previous }
+    :selfed(previous) => Link { method: :selfing, previous }
     :sibling_cross(previous) if is_short => Link { method: :inbreeding, previous }
     :cross(seed, pollen) if is_backcross(seed, pollen, lots, before_selfing) => Link {
       method: :backcross(pollen, :pollen),
@@ -308,7 +314,9 @@ fn find_hidden(lots: [Lot], links: [Link?]) -> List<Bool> {
   List.filled_by(lots.size, id => {
     offspring[id] is :one(child)
       and links[id] is some(link)
-      and links[child] == Link { method: link.method, previous: id }
+      and links[child] is some(next)
+      and next.previous == id
+      and next.method.family() == link.method.family()
   })
 }
 
@@ -347,7 +355,9 @@ fn step_for(id: Int, lots: [Lot], links: [Link?], is_hidden: [Bool]) -> Step {
   claim tells_the_truth(lots, id, result)
   claim names_no_hidden_lot(result, is_hidden)
   claim hides_its_inner_lots(result, is_hidden)
-  claim if result.is_inbred() { links[id]?.method is some(:inbreeding) }
+  claim if result.is_inbred() {
+    any link in links { link?.method is some(:inbreeding) }
+  }
 
   last = links[id] else return match lots[id].origin {
     :founder => :founder
@@ -360,18 +370,19 @@ fn step_for(id: Int, lots: [Lot], links: [Link?], is_hidden: [Bool]) -> Step {
   var made: List<Int> = [id], start = last.previous
   while is_hidden[start] {
     // The run grows backward a generation at a time, so its size is its count.
-    invariant made.size > 0 and made[0] == id and is_unbroken(lots, last.method, start, made)
-    invariant links[made[made.size - 1]] == Link { method: last.method, previous: start }
+    invariant made.size > 0
+      and made[0] == id
+      and is_unbroken(lots, last.method.family(), start, made)
+    invariant carries_on(links[made[made.size - 1]], start, last.method)
 
     made.push(start)
     start = (links[start] else panic("a hidden lot has a link")).previous
   }
 
   sibling_crosses = made.count(each => lots[each].origin is :sibling_cross(_))
-  run = Run { method: last.method, start, made, sibling_crosses }
-  match run.method {
-    :inbreeding if sibling_crosses == 0 => :run(Run { ..run, method: :selfing })
-    :inbreeding if run.generations() == 1 => :sibling_cross(start)
-    else => :run(run)
-  }
+
+  // A sibling cross by itself is drawn as a cross. With other generations it makes an inbred run.
+  if sibling_crosses == 1 and made.size == 1 { return :sibling_cross(start) }
+  method: Method = if sibling_crosses > 0 { :inbreeding } else { last.method }
+  :run(Run { method, start, made, sibling_crosses })
 }

@@ -4,6 +4,7 @@ part of scheme
 spec fn is_link_for(link: Link?, origin: Origin) -> Bool {
   if link is some(found) {
     is_generation(origin, found.method, found.previous)
+      and (found.method is :inbreeding) == (origin is :sibling_cross(_))
       and not (found.method is :backcross(recurrent, _) and recurrent == found.previous)
   } else {
     origin is not :selfed(_)
@@ -14,15 +15,18 @@ spec fn are_links_for(links: [Link?], lots: [Lot]) -> Bool {
   links.size == lots.size and every id, link in links { is_link_for(link, lots[id].origin) }
 }
 
+// Whether the link is from `previous`, and can be in one run with a generation of this method.
+spec fn carries_on(link: Link?, previous: Int, method: Method) -> Bool {
+  link is some(next) and next.previous == previous and next.method.family() == method.family()
+}
+
 // Whether the lot's one use is as the previous generation of a run that made it too.
 spec fn is_inside_run(lots: [Lot], links: [Link?], id: Int) -> Bool {
   links[id] is some(link)
     and id < lots.size - 1
     and not has_two_offspring(lots, id)
     and every child, lot in lots {
-      if lot.origin.has_parent(id) {
-        links[child] is some(next) and next.method == link.method and next.previous == id
-      }
+      if lot.origin.has_parent(id) { carries_on(links[child], id, link.method) }
     }
 }
 
