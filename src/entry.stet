@@ -3,6 +3,7 @@ import ./mistake { Mistake, Mistakes }
 import ./naming
 import ./season { Season }
 import ./spreadsheet { Row, Sheet }
+import ./wording
 
 // `sib` is another plant of the seed parent's lot.
 pub type Pollen = own | sib | unknown | lot(Text)
@@ -179,7 +180,7 @@ table short_word(lower_case: Str) -> Pollen? {
 
 // The outline's words are matched as names are, so that they can never find a lot.
 table outline_phrase(key: Str) -> Pollen? {
-  "unknown pollen" => :unknown
-  "its sibling"    => :sib
-  else             => none
+  wording.unknown_pollen => :unknown
+  wording.its_sibling    => :sib
+  else                   => none
 }

@@ -4,6 +4,7 @@ import unicode/wrapping
 import ./figure { Shape }
 import ./makeup { Makeup }
 import ./scheme { Run, Scheme }
+import ./wording
 
 // Sizes are in pixels.
 pub table Style | font_size: Int | line_height: Int | is_bold: Bool {
@@ -46,7 +47,7 @@ pub fn of(shape: Shape, scheme: Scheme, makeup: Makeup? = none) -> Label {
       source = if lot.season is some(season) { "from {season.label}" } else { "founder" }
       around([Line { text: lot.name, style: :name }, detail(source)])
     }
-    :unknown_pollen => around([Line { text: "?", style: :name }, detail("unknown pollen")])
+    :unknown_pollen => around([Line { text: "?", style: :name }, detail(wording.unknown_pollen)])
     :cross(_) => Label { lines: [], half_width: cross_half_size, height: 2 * cross_half_size }
     :run(id) => around(lines_of_run(scheme.run_of(id), scheme))
   }

@@ -5,6 +5,7 @@ import ./generation { Generation }
 import ./pedigree { Lot }
 import ./scheme { Scheme }
 import ./shares { Shares, Source }
+import ./wording
 
 pub data Share { source: Source, part: Fraction }
 
@@ -66,7 +67,7 @@ pub fn Makeup.label_of(self, id: Int) -> Text? { @generations[id].label() }
 pub fn Share.name_in(self, lots: [Lot]) -> Text {
   match @source {
     :founder(id) => lots[id].name
-    :unknown_pollen => "unknown pollen"
+    :unknown_pollen => wording.unknown_pollen
   }
 }
 

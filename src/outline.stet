@@ -5,6 +5,7 @@ import ./makeup { Makeup }
 import ./pedigree { Lot }
 import ./scheme { Run, Scheme, Step }
 import ./season
+import ./wording
 
 pub fn render(scheme: Scheme, makeup: Makeup? = none) -> Text {
   names = scheme.lots.map(lot => name_in_step(lot.name))
@@ -14,7 +15,7 @@ pub fn render(scheme: Scheme, makeup: Makeup? = none) -> Text {
     step = scheme.steps[id] else continue
     if current != season.order_of(lot.season) {
       current = season.order_of(lot.season)
-      lines.push(lot.season?.label else "Undated")
+      lines.push(wording.heading_for(lot.season))
     }
 
     label = if makeup?.label_of(id) is some(text) { " [{text}]" } else { "" }
@@ -27,12 +28,12 @@ pub fn render(scheme: Scheme, makeup: Makeup? = none) -> Text {
 }
 
 fn describe_makeup(makeup: Makeup, lots: [Lot]) -> List<Text> {
-  var lines: List<Text> = ["Makeup of {printable(lots[lots.size - 1].name)}"]
+  var lines: List<Text> = [wording.makeup_of + printable(lots[lots.size - 1].name)]
   for share in makeup.shares {
     lines.push("  {share.part.percent()} {printable(share.name_in(lots))}")
   }
 
-  lines.push("  Cytoplasm from {printable(lots[makeup.cytoplasm].name)}")
+  lines.push("  {wording.cytoplasm_from}{printable(lots[makeup.cytoplasm].name)}")
   lines
 }
 
@@ -50,8 +51,8 @@ fn looks_like_cross(name: Str) -> Bool {
 fn describe(names: [Text], step: Step) -> Text {
   match step {
     :founder => "founder"
-    :open(seed) => "{names[seed]} × unknown pollen"
-    :sibling_cross(parent) => "{names[parent]} × its sibling"
+    :open(seed) => "{names[seed]} × {wording.unknown_pollen}"
+    :sibling_cross(parent) => "{names[parent]} × {wording.its_sibling}"
     :cross(seed, pollen) => "{names[seed]} × {names[pollen]}"
     :run(run) => describe_run(names, run)
   }

@@ -7,6 +7,7 @@
 import io
 import ./input { Input }
 import ./season
+import ./wording
 
 // Why the file has to be left alone.
 pub type Objection = notebook | not_chart | unreadable(Text)
@@ -67,7 +68,7 @@ fn holds_chart(path: Path) -> Bool {
 fn is_picture(text: Str) -> Bool {
   (first_line, some(rest)) = text.cut('\n') else return false
   first_line.starts_with(picture_opening)
-    and rest.starts_with("<title>Breeding scheme of ")
+    and rest.starts_with("<title>{wording.scheme_of}")
     and rest.cut_text("</svg>").1?.is_blank() == true
 }
 
@@ -81,9 +82,9 @@ fn is_outline(text: Str) -> Bool {
     and lines.all(line => {
       line.is_empty()
         or line.starts_with("  ")
-        or line.starts_with("Makeup of ")
+        or line.starts_with(wording.makeup_of)
         or is_heading(line)
     })
 }
 
-fn is_heading(line: Str) -> Bool { line == "Undated" or season.parse(line) is not none }
+fn is_heading(line: Str) -> Bool { line == wording.undated or season.parse(line) is not none }

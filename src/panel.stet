@@ -2,6 +2,7 @@
 import ./label { Line }
 import ./makeup { Makeup }
 import ./pedigree { Lot }
+import ./wording
 
 // A row has a percentage, then a bar, and then a name.
 pub data ShareRow { percent: Line, bar_width: F64, name: Line, is_unknown: Bool }
@@ -18,8 +19,8 @@ pub const whole_bar_width = 250
 pub const name_left = bar_left + whole_bar_width + 8
 
 pub fn of(makeup: Makeup, lots: [Lot]) -> Panel {
-  title = Line { text: "Makeup of {lots[lots.size - 1].name}", style: :name }
-  cytoplasm = Line { text: "Cytoplasm from {lots[makeup.cytoplasm].name}", style: :share }
+  title = Line { text: wording.makeup_of + lots[lots.size - 1].name, style: :name }
+  cytoplasm = Line { text: wording.cytoplasm_from + lots[makeup.cytoplasm].name, style: :share }
   rows = makeup.shares.map(share => ShareRow {
     percent: Line { text: share.part.percent(), style: :share },
     bar_width: F64(share.part.thousandths() * whole_bar_width) / 1000.0,

@@ -2,6 +2,7 @@
 import ./figure { Figure }
 import ./label { Label }
 import ./scheme { Rank, Scheme }
+import ./wording
 
 pub data Row { heading: Text, top: Int, bottom: Int }
 
@@ -38,7 +39,7 @@ pub fn arrange(scheme: Scheme, figures: [Figure], labels: [Label]) -> Rows {
     }
 
     y += row_padding - level_gap
-    heading = scheme.lots[places[in_season[0]].0].season?.label else "Undated"
+    heading = wording.heading_for(scheme.lots[places[in_season[0]].0].season)
     rows.push(Row { heading, top, bottom: y })
   }
 

@@ -7,6 +7,7 @@ import ./layout { Layout }
 import ./makeup { Makeup }
 import ./panel { Panel }
 import ./scheme { Scheme }
+import ./wording
 
 const style: Html = embed "style.html"
 const makeup_style: Html = embed "makeup_style.html"
@@ -30,10 +31,7 @@ const makeup_key: List<Text> = [
 
 pub fn render(scheme: Scheme, makeup: Makeup? = none) -> Text {
   chart = layout.of(scheme, makeup)
-  title = Line {
-    text: "Breeding scheme of {scheme.lots[scheme.lots.size - 1].name}",
-    style: :title,
-  }
+  title = Line { text: wording.scheme_of + scheme.lots[scheme.lots.size - 1].name, style: :title }
 
   summary = Line { text: summary_of(scheme), style: :detail }
 
