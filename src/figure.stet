@@ -90,7 +90,7 @@ pub spec fn follows_the_steps(figures: [Figure], scheme: Scheme) -> Bool {
           figure.side is :above and belongs_above(figure.shape, figures[next].shape, scheme)
         }
     } else {
-      at == 0 and figure.shape == :lot(scheme.lots.size - 1)
+      at == 0 and figure.shape == :lot(pedigree.chosen_in(scheme.lots))
     }
   }
 }
@@ -124,7 +124,7 @@ pub fn tree_of(scheme: Scheme) -> List<Figure> {
   claim is_chart_of(result, scheme)
 
   first_users = find_first_users(scheme)
-  root = Figure { shape: :lot(scheme.lots.size - 1), leads_to: none, side: :above }
+  root = Figure { shape: :lot(scheme.chosen()), leads_to: none, side: :above }
   var figures: List<Figure> = [root], at = 0
   while at < figures.size {
     // Each figure before `at` has been given its inputs once, and no later one has any yet.

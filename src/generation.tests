@@ -3,7 +3,7 @@ import ./helpers { Move, Row }
 // The label of lot X, where F is A × B.
 fn label_of_x(rows: Str) -> Text {
   chart = helpers.scheme_of("A\nB\nC\nF,2000,A,B\n{rows}", "X")
-  of_each(chart)[chart.lots.size - 1].label() else ""
+  of_each(chart)[chart.chosen()].label() else ""
 }
 
 test "selfing is counted from a founder or from unknown pollen, and a sibling cross there isn't" {

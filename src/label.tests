@@ -3,7 +3,7 @@ import ./helpers
 // The label of a figure for lot X, with its lines joined by bars.
 fn text_of(rows: Str, shape: fn(Int) -> Shape, is_short: Bool = false) -> Text {
   chart = helpers.scheme_of("A\nB\nF1,2019,A,B\n{rows}", "X", is_short)
-  of(shape(chart.lots.size - 1), chart).lines.map(line => line.text).join(" | ")
+  of(shape(chart.chosen()), chart).lines.map(line => line.text).join(" | ")
 }
 
 fn run_text(rows: Str) -> Text { text_of(rows, id => :run(id)) }
@@ -51,7 +51,7 @@ test "a name of wide letters is inside its box" {
 
 test "a generation is under the name, in a style of its own, and not on a repeat" {
   chart = helpers.scheme_of("A\nB\nF,2019,A,B\nX,2020,F,sib,F1", "X")
-  (id, added) = (chart.lots.size - 1, makeup.of(chart))
+  (id, added) = (chart.chosen(), makeup.of(chart))
   expect of(:lot(id), chart, added).lines == [
     Line { text: "X", style: :name },
     Line { text: "F2", style: :generation },

@@ -28,7 +28,7 @@ spec fn are_exact_before(end: Int, listed: [Share], lots: [Lot]) -> Bool {
 }
 
 spec fn lists_any_unknown_pollen(listed: [Share], lots: [Lot]) -> Bool {
-  shares.units_from(:unknown_pollen, lots, lots.size - 1, lots.size) == 0
+  shares.units_from(:unknown_pollen, lots, pedigree.chosen_in(lots), lots.size) == 0
     or any share in listed { share.source is :unknown_pollen }
 }
 
@@ -53,7 +53,7 @@ pub fn of(scheme: Scheme) -> Makeup {
   claim are_exact_before(scheme.lots.size, result.shares, scheme.lots)
   claim lists_any_unknown_pollen(result.shares, scheme.lots)
   claim total_units(result.shares, scheme.lots.size) == big.power(2, scheme.lots.size)
-  claim gave_cytoplasm(result.cytoplasm, scheme.lots.size - 1, scheme.lots)
+  claim gave_cytoplasm(result.cytoplasm, pedigree.chosen_in(scheme.lots), scheme.lots)
 
   Makeup {
     generations: generation.of_each(scheme),
@@ -114,16 +114,16 @@ fn Share.line_in(self, lots: [Lot]) -> Int {
 }
 
 fn cytoplasm_source(scheme: Scheme) -> Int {
-  claim gave_cytoplasm(result, scheme.lots.size - 1, scheme.lots)
+  claim gave_cytoplasm(result, pedigree.chosen_in(scheme.lots), scheme.lots)
 
-  var at = scheme.lots.size - 1
+  var at = scheme.chosen()
   while scheme.lots[at].origin is :selfed(seed)
       | :sibling_cross(seed)
       | :open(seed)
       | :cross(seed, _) {
     invariant every founder: Int {
       gave_cytoplasm(founder, at, scheme.lots)
-        == gave_cytoplasm(founder, scheme.lots.size - 1, scheme.lots)
+        == gave_cytoplasm(founder, pedigree.chosen_in(scheme.lots), scheme.lots)
     }
 
     at = seed

@@ -135,7 +135,7 @@ pub spec fn is_traced_from(lots: [Lot], entries: [Entry]) -> Bool {
 pub fn Notebook.history_of(self, name: Str) -> Pedigree? {
   claim (result is not none) == @entries.any(each => is_same_name(each.name, naming.tidy(name)))
   claim if result is some(history) {
-    is_same_name(history.lots[history.lots.size - 1].name, naming.tidy(name))
+    is_same_name(history.lots[pedigree.chosen_in(history.lots)].name, naming.tidy(name))
   }
 
   // Each lot has the parents that its entry names, in the same roles, and no lot is there twice.

@@ -2,7 +2,6 @@
 import printf
 import ./direction
 import ./makeup { Makeup }
-import ./pedigree { Lot }
 import ./scheme { Run, Scheme, Step }
 import ./season
 import ./wording
@@ -23,17 +22,17 @@ pub fn render(scheme: Scheme, makeup: Makeup? = none) -> Text {
     lines.push("  {printable(lot.name)}{label} = {describe(names, step)}{note}")
   }
 
-  if makeup is some(added) { lines.append(describe_makeup(added, scheme.lots)) }
+  if makeup is some(added) { lines.append(describe_makeup(added, scheme)) }
   lines.map(line => line + "\n").join("")
 }
 
-fn describe_makeup(makeup: Makeup, lots: [Lot]) -> List<Text> {
-  var lines: List<Text> = [wording.makeup_of + printable(lots[lots.size - 1].name)]
+fn describe_makeup(makeup: Makeup, scheme: Scheme) -> List<Text> {
+  var lines: List<Text> = [wording.makeup_of + printable(scheme.chosen_name())]
   for share in makeup.shares {
-    lines.push("  {share.part.percent()} {printable(share.name_in(lots))}")
+    lines.push("  {share.part.percent()} {printable(share.name_in(scheme.lots))}")
   }
 
-  lines.push("  {wording.cytoplasm_from}{printable(lots[makeup.cytoplasm].name)}")
+  lines.push("  {wording.cytoplasm_from}{printable(scheme.lots[makeup.cytoplasm].name)}")
   lines
 }
 

@@ -1,7 +1,7 @@
 // What's written in the picture's panel of shares, and how much room that takes.
 import ./label { Line }
 import ./makeup { Makeup }
-import ./pedigree { Lot }
+import ./scheme { Scheme }
 import ./wording
 
 // A row has a percentage, then a bar, and then a name.
@@ -18,13 +18,17 @@ pub const bar_left = percent_right + 8
 pub const whole_bar_width = 250
 pub const name_left = bar_left + whole_bar_width + 8
 
-pub fn of(makeup: Makeup, lots: [Lot]) -> Panel {
-  title = Line { text: wording.makeup_of + lots[lots.size - 1].name, style: :name }
-  cytoplasm = Line { text: wording.cytoplasm_from + lots[makeup.cytoplasm].name, style: :share }
+pub fn of(makeup: Makeup, scheme: Scheme) -> Panel {
+  title = Line { text: wording.makeup_of + scheme.chosen_name(), style: :name }
+  cytoplasm = Line {
+    text: wording.cytoplasm_from + scheme.lots[makeup.cytoplasm].name,
+    style: :share,
+  }
+
   rows = makeup.shares.map(share => ShareRow {
     percent: Line { text: share.part.percent(), style: :share },
     bar_width: F64(share.part.thousandths() * whole_bar_width) / 1000.0,
-    name: Line { text: share.name_in(lots), style: :share },
+    name: Line { text: share.name_in(scheme.lots), style: :share },
     is_unknown: share.source is :unknown_pollen,
   })
 

@@ -17,6 +17,9 @@ pub type Pedigree { pub readonly lots: List<Lot> }
   where lots.size > 0, every id, lot in lots { lot.origin.has_parents_before(id) }
   claim are_ancestors_of_last(@lots), crosses_have_two_lots(@lots)
 
+// The position of the lot whose history this is.
+pub spec fn chosen_in(lots: [Lot]) -> Int { lots.size - 1 }
+
 // Whether each lot but the last is a parent of a later one.
 pub spec fn are_ancestors_of_last(lots: [Lot]) -> Bool {
   every id in 0..lots.size - 1 {

@@ -36,7 +36,7 @@ pub type Scheme { pub readonly lots: List<Lot>, pub readonly steps: List<Step?> 
   }
 
   // The chosen lot is shown, and so is every lot that a step names.
-  claim @steps[@steps.size - 1] is not none
+  claim @steps[pedigree.chosen_in(@lots)] is not none
   claim every step in @steps {
     every id in 0..@steps.size {
       if step is some(shown) and shown.origin().has_parent(id) { @steps[id] is not none }
@@ -86,6 +86,15 @@ pub fn Run.sibling_crosses_text(self) -> Text {
   count = if @sibling_crosses == @generations() { "all" } else { @sibling_crosses.with_commas() }
   "{count} by sibling cross"
 }
+
+// The position of the lot that the chart is of.
+pub fn Scheme.chosen(self) -> Int {
+  claim result == pedigree.chosen_in(@lots)
+
+  @lots.size - 1
+}
+
+pub fn Scheme.chosen_name(self) -> Str { @lots[@chosen()].name }
 
 pub fn Scheme.step_of(self, id: Int) -> Step { @steps[id] else panic("no step names a hidden lot") }
 

@@ -31,7 +31,7 @@ pub spec fn units_from(source: Source, lots: [Lot], id: Int, scale: Int) -> Int 
 // Whether the fraction is just what the last lot has from the source.
 pub spec fn is_share_of(source: Source, part: Fraction, lots: [Lot]) -> Bool {
   part.halvings <= lots.size
-    and part.units(lots.size) == units_from(source, lots, lots.size - 1, lots.size)
+    and part.units(lots.size) == units_from(source, lots, pedigree.chosen_in(lots), lots.size)
 }
 
 pub spec fn Shares.are_exact_for(self, lots: [Lot]) -> Bool {
@@ -57,9 +57,9 @@ pub fn of(scheme: Scheme) -> Shares {
     unknown_pollen: Fraction.zero(),
   }
 
-  shares.by_lot[scheme.lots.size - 1] = Fraction.whole()
+  shares.by_lot[scheme.chosen()] = Fraction.whole()
   prove every source: Source? { shares.keeps_worth(source, scheme.lots) } by {
-    worth_of_one(scheme.lots.size, shares.by_lot, scheme.lots.size - 1, source, scheme.lots)
+    worth_of_one(scheme.lots.size, shares.by_lot, scheme.chosen(), source, scheme.lots)
   }
 
   for id, lot in reverse scheme.lots {

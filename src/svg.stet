@@ -31,7 +31,7 @@ const makeup_key: List<Text> = [
 
 pub fn render(scheme: Scheme, makeup: Makeup? = none) -> Text {
   chart = layout.of(scheme, makeup)
-  title = Line { text: wording.scheme_of + scheme.lots[scheme.lots.size - 1].name, style: :title }
+  title = Line { text: wording.scheme_of + scheme.chosen_name(), style: :title }
 
   summary = Line { text: summary_of(scheme), style: :detail }
 
@@ -54,7 +54,7 @@ pub fn render(scheme: Scheme, makeup: Makeup? = none) -> Text {
   // The panel takes the key's place below the last row, and moves it down.
   var shares: Html = ""
   if makeup is some(added) {
-    content = panel.of(added, scheme.lots)
+    content = panel.of(added, scheme)
     shares = draw_panel(content, key_top)
     width = max(width, content.width + 2 * margin)
     key_top += content.height + margin
@@ -217,7 +217,7 @@ fn tints_of_repeated_lots(chart: Layout) -> Map<Int, Int> {
 // The figure's class in the stylesheet.
 fn kind_of(shape: Shape, scheme: Scheme) -> Str {
   match shape {
-    :lot(id) => if id == scheme.lots.size - 1 { "lot chosen" } else { "lot" }
+    :lot(id) => if id == scheme.chosen() { "lot chosen" } else { "lot" }
     :repeat(_) => "repeat"
     :unknown_pollen => "unknown"
     :cross(_) => "cross"

@@ -56,7 +56,7 @@ pub fn scheme_of(text: Str, name: Str, is_short: Bool = false) -> Scheme? {
   }
 
   claim if succeeds and result is some(found) {
-    notebook.is_same_name(found.lots[found.lots.size - 1].name, naming.tidy(name))
+    notebook.is_same_name(found.lots[pedigree.chosen_in(found.lots)].name, naming.tidy(name))
   }
 
   claim if succeeds and result is some(found) { are_rows_of(found.lots, spreadsheet.split(text)) }

@@ -54,7 +54,7 @@ spec fn is_tree_so_far(figures: [Figure], done: Int, scheme: Scheme, first_users
             and expected_inputs(figures[next].shape, scheme, first_users).on(figure.side)
               == figure.shape
         } else {
-          at == 0 and figure.shape == :lot(scheme.lots.size - 1)
+          at == 0 and figure.shape == :lot(pedigree.chosen_in(scheme.lots))
         }
     })
     and every at in 0..done {
@@ -164,7 +164,7 @@ proof fn lot_is_drawn(id: Size, figures: [Figure], scheme: Scheme, first_users: 
   claim is_drawn(:lot(id), figures)
   decreases scheme.steps.size - id
 
-  if id == scheme.steps.size - 1 {
+  if id == pedigree.chosen_in(scheme.lots) {
     prove figures[0].shape == :lot(id)
   } else if first_users[id] is some(user) {
     users_are_later(id, user, scheme)

@@ -118,7 +118,9 @@ proof fn copies_end_with_chosen(
   require is_history_of(chosen, is_marked, book.lots)
   require are_picked_from(sources, book.oldest_first, is_marked, new_ids)
   require are_copies(lots, sources, book.lots, new_ids)
-  claim lots.size > 0 and sources[lots.size - 1] == chosen and pedigree.are_ancestors_of_last(lots)
+  claim lots.size > 0
+    and sources[pedigree.chosen_in(lots)] == chosen
+    and pedigree.are_ancestors_of_last(lots)
 
   prove every id in 0..book.lots.size {
     if is_marked[id] {
@@ -126,7 +128,7 @@ proof fn copies_end_with_chosen(
     }
   }
 
-  prove sources[lots.size - 1] == chosen
+  prove sources[pedigree.chosen_in(lots)] == chosen
 }
 
 proof fn copies_agree(

@@ -23,7 +23,7 @@ spec fn carries_on(link: Link?, previous: Int, method: Method) -> Bool {
 // Whether the lot's one use is as the previous generation of a run that made it too.
 spec fn is_inside_run(lots: [Lot], links: [Link?], id: Int) -> Bool {
   links[id] is some(link)
-    and id < lots.size - 1
+    and id < pedigree.chosen_in(lots)
     and not has_two_offspring(lots, id)
     and every child, lot in lots {
       if lot.origin.has_parent(id) { carries_on(links[child], id, link.method) }
@@ -64,7 +64,9 @@ spec fn is_folding(steps: [Step?], lots: [Lot]) -> Bool {
             if step.origin().has_parent(parent) { steps[parent] is not none }
           }
       } else {
-        id < steps.size - 1 and not has_two_offspring(lots, id) and lots[id].origin is not :open(_)
+        id < pedigree.chosen_in(lots)
+          and not has_two_offspring(lots, id)
+          and lots[id].origin is not :open(_)
       }
     }
 }
@@ -85,7 +87,7 @@ spec fn is_step_of(id: Int, step: Step?, lots: [Lot], is_hidden: [Bool]) -> Bool
         and hides_its_inner_lots(shown, is_hidden)
     } else {
       is_hidden[id]
-        and id < lots.size - 1
+        and id < pedigree.chosen_in(lots)
         and not has_two_offspring(lots, id)
         and lots[id].origin is not :open(_)
     }

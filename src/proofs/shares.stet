@@ -44,7 +44,7 @@ spec fn has_reached(shares: Shares, lots: [Lot], done: Int) -> Bool {
   shares.by_lot.size == lots.size and every id, part in shares.by_lot {
     if id >= done and lots[id].origin is not :founder {
       part.units(lots.size) == 0
-    } else if id == lots.size - 1
+    } else if id == pedigree.chosen_in(lots)
         or any child in done..lots.size { child >= 0 and lots[child].origin.has_parent(id) } {
       part.units(lots.size) > 0
     }
@@ -74,7 +74,7 @@ spec fn Shares.worth(self, source: Source?, lots: [Lot]) -> Int {
 }
 
 spec fn Shares.keeps_worth(self, source: Source?, lots: [Lot]) -> Bool {
-  @worth(source, lots) == big.power(2, lots.size) * value_of(source, lots, lots.size - 1)
+  @worth(source, lots) == big.power(2, lots.size) * value_of(source, lots, pedigree.chosen_in(lots))
 }
 
 proof fn units_double(source: Source, lots: [Lot], id: Int, scale: Int) {
@@ -205,7 +205,8 @@ proof fn shares_are_exact(shares: Shares, lots: [Lot]) {
   worth_of_one(lots.size, shares.by_lot, -1, some(:unknown_pollen), lots)
   prove every id, lot in lots {
     if lot.origin is :founder {
-      shares.by_lot[id].units(lots.size) == units_from(:founder(id), lots, lots.size - 1, lots.size)
+      shares.by_lot[id].units(lots.size)
+        == units_from(:founder(id), lots, pedigree.chosen_in(lots), lots.size)
     }
   } by {
     prove shares.keeps_worth(some(:founder(id)), lots)
