@@ -5,89 +5,44 @@ import ./figure { Shape }
 import ./label { Label, Line }
 import ./layout { Layout }
 import ./makeup { Makeup }
+import ./page { Page, header_height, key_spacing, margin }
 import ./panel { Panel }
 import ./scheme { Scheme }
-import ./wording
 
 const style: Html = embed "style.html"
 const makeup_style: Html = embed "makeup_style.html"
 const inbred_style: Html = embed "inbred_style.html"
-const margin = 24
-const header_height = 84
-const key_spacing = 17
 const tint_count = 6  // The stylesheet has this many.
 const corner = 8      // The radius of a line's turn.
 
-const key: List<Text> = [
-  "At each ×, the seed parent ♀\u{fe0e} is on the left and the pollen parent ♂\u{fe0e} is on the right.",
-  "A dashed box repeats a lot that's drawn in full in the same color.",
-  "A rounded step is in the row of its last season, and counts every generation that it stands for.",
-]
-
-const makeup_key: List<Text> = [
-  "The bold line under a name is the lot's generation: S for selfed, F for filial and BC for backcrossed.",
-  "The shares are expected ones, before selection, and needn't add up to 100% once they're rounded.",
-]
-
 pub fn render(scheme: Scheme, makeup: Makeup? = none) -> Text {
   chart = layout.of(scheme, makeup)
-  title = Line { text: wording.scheme_of + scheme.chosen_name(), style: :title }
-
-  summary = Line { text: summary_of(scheme), style: :detail }
-
-  var left = 0, right = 0, headings_width = 0
-  for at, x in chart.xs {
-    left = min(left, x - chart.labels[at].half_width)
-    right = max(right, x + chart.labels[at].half_width)
-  }
-
-  for row in chart.rows {
-    headings_width = max(headings_width, label.width_of(row.heading, :name))
-  }
-
-  needed = headings_width + margin + right - left
-  key_lines =
-    (if makeup is none { key } else { key + makeup_key }).map(text => Line { text, style: :detail })
-  var width = max(needed, label.widest(key_lines + [title, summary])) + 2 * margin
-  var key_top = header_height + chart.rows[chart.rows.size - 1].bottom + margin
-
-  // The panel takes the key's place below the last row, and moves it down.
-  var shares: Html = ""
-  if makeup is some(added) {
-    content = panel.of(added, scheme)
-    shares = draw_panel(content, key_top)
-    width = max(width, content.width + 2 * margin)
-    key_top += content.height + margin
-  }
-
-  height = key_top + key_lines.size * key_spacing + margin
-
-  // The tree is centered in the room that's right of the seasons' headings.
-  root_x = (width - needed) / 2 + headings_width + margin - left
-  var styles: List<Html> = [style]
-  if makeup is not none { styles.push(makeup_style) }
-  if scheme.steps.any(step => step?.is_inbred() == true) { styles.push(inbred_style) }
-
+  shares = makeup.map(added => panel.of(added, scheme))
+  Page { title, summary, key, width, height, root_x, panel_top, key_top } =
+    page.of(scheme, chart, shares)
+  drawn_panel: Html = if shares is some(content) { draw_panel(content, panel_top) } else { "" }
   picture: Html = """
     <svg xmlns="http://www.w3.org/2000/svg" width="{width}" height="{height}" viewBox="0 0 {width} {height}">
     <title>{title.text}</title>
-    {styles}<rect class="paper" width="{width}" height="{height}"/>
+    {styles_for(scheme, makeup)}<rect class="paper" width="{width}" height="{height}"/>
     {draw_text(title, margin, 20, "start")}
     {draw_text(summary, margin, 52, "start")}
     <g transform="translate(0 {header_height})">
     {draw_rows(chart, width)}<g transform="translate({root_x} 0)">
     {draw_lines(chart)}{draw_figures(chart, scheme)}</g>
     </g>
-    {shares}{draw_key(key_lines, key_top)}</svg>
+    {drawn_panel}{draw_key(key, key_top)}</svg>
 
     """
   picture.xml()
 }
 
-fn summary_of(scheme: Scheme) -> Text {
-  lots = scheme.lots.size.with_noun("lot", "lots")
-  folded = scheme.steps.count(step => step is none)
-  if folded == 0 { lots } else { "{lots}, with {folded} folded into counted steps" }
+// A picture has the styles for a makeup or an inbred step only if it shows one.
+fn styles_for(scheme: Scheme, makeup: Makeup?) -> List<Html> {
+  var styles: List<Html> = [style]
+  if makeup is not none { styles.push(makeup_style) }
+  if scheme.steps.any(step => step?.is_inbred() == true) { styles.push(inbred_style) }
+  styles
 }
 
 fn draw_key(lines: [Line], top: Int) -> List<Html> {
