@@ -12,7 +12,7 @@ const shortest_arm = 26  // This leaves room for the ♀ or ♂ beside a cross.
 type Reach = Int where it > 0
 
 // The room that a figure and all that leads to it take up, from their top down to `level`.
-data Outline { left: Contour = Contour.new(), right: Contour = Contour.new(), level: Int }
+data Silhouette { left: Contour = Contour.new(), right: Contour = Contour.new(), level: Int }
 
 // Whether each figure at a side is wholly clear of the one that it leads to, on that side.
 pub spec fn keeps_sides(figures: [Figure], labels: [Label], xs: [Int]) -> Bool {
@@ -63,35 +63,36 @@ fn find_reaches(figures: [Figure], labels: [Label], levels: [Int]) -> List<Reach
 
   var reaches = List<Reach>.filled(figures.size, shortest_arm)
 
-  // The outlines of what leads to each figure. Going backward finishes these before they're needed.
-  var left_or_above = List<Outline?>.filled(figures.size, none)
-  var right = List<Outline?>.filled(figures.size, none)
+  // The silhouettes of what leads to each figure. Going backward finishes these before they're
+  // needed.
+  var left_or_above = List<Silhouette?>.filled(figures.size, none)
+  var right = List<Silhouette?>.filled(figures.size, none)
   for at, figure in reverse figures {
     half_width = labels[at].half_width
-    var outline = left_or_above[at].take() else Outline { level: levels[at] - 1 }
+    var silhouette = left_or_above[at].take() else Silhouette { level: levels[at] - 1 }
     if right[at].take() is some(found) {
       var pollen = found
-      outline.extend_to(levels[at], 0)
+      silhouette.extend_to(levels[at], 0)
       pollen.extend_to(levels[at], 0)
-      reaches[at] = max(reaches[at], reach_between(outline, pollen, half_width))
-      outline = joined(outline, pollen, reaches[at])
+      reaches[at] = max(reaches[at], reach_between(silhouette, pollen, half_width))
+      silhouette = joined(silhouette, pollen, reaches[at])
     } else {
-      outline.extend_to(levels[at] - 1, 0)
-      outline.extend_to(levels[at], half_width)
+      silhouette.extend_to(levels[at] - 1, 0)
+      silhouette.extend_to(levels[at], half_width)
     }
 
     next = figure.leads_to else continue
 
     // A parent's whole box stays on its own side of the cross, even if it's on a higher level.
     reaches[next] = max(reaches[next], half_width + labels[next].half_width + clearance)
-    if figure.side is :right { right[next] = outline } else { left_or_above[next] = outline }
+    if figure.side is :right { right[next] = silhouette } else { left_or_above[next] = silhouette }
   }
 
   reaches
 }
 
 // Adds a box, or with no width the line that runs down from one, so that nothing is put in its way.
-fn Outline.extend_to(edit self, level: Int, half_width: Int) {
+fn Silhouette.extend_to(edit self, level: Int, half_width: Int) {
   require level >= @level
 
   if level == @level { return }
@@ -100,13 +101,13 @@ fn Outline.extend_to(edit self, level: Int, half_width: Int) {
   @level = level
 }
 
-fn reach_between(seed: Outline, pollen: Outline, cross_half_width: Int) -> Reach {
+fn reach_between(seed: Silhouette, pollen: Silhouette, cross_half_width: Int) -> Reach {
   beside_cross = max(seed.right.lowest(), pollen.left.lowest()) + shortest_arm + cross_half_width
   max(beside_cross, (contour.widest_pair(seed.right, pollen.left) + gap).ceil_div(2))
 }
 
-fn joined(take seed: Outline, take pollen: Outline, reach: Reach) -> Outline {
-  Outline {
+fn joined(take seed: Silhouette, take pollen: Silhouette, reach: Reach) -> Silhouette {
+  Silhouette {
     left: contour.in_front(take seed.left, take pollen.left, reach),
     right: contour.in_front(take pollen.right, take seed.right, reach),
     level: seed.level,
