@@ -1,17 +1,7 @@
 import csv
+import ./helpers { entries_in, header, row_mistakes_in }
 
-const header = "lot,season,seed parent,pollen parent,note\n"
 const ditto = "a quote by itself looks like a ditto mark, so write the value out"
-
-fn entries_in(text: Str) -> List<Entry> { read_all(spreadsheet.split(text)) }
-
-fn mistakes_in(text: Str) -> List<Text> {
-  _ = entries_in(text) catch e {
-    return e.all.map(mistake => "{mistake.line}: {mistake.message}")
-  }
-
-  []
-}
 
 test "a row gives a lot, its season, its parents and a note" {
   expect entries_in(header + "F1, 2020 ,Big  Red,Wild,\"tall,\nlate\"") == [
@@ -59,7 +49,7 @@ test "semicolons are found past a blank line, and whatever the other columns are
     "\"Bed\nnumber\";lot;season;seed parent;pollen parent\n7;C;2020;S;P",
     "lot;season;seed parent;pollen parent;size, shape, color, taste, yield, vigor\nC;2020;S;P",
   )
-  expect mistakes_in(text) == []
+  expect row_mistakes_in(text) == []
   expect entries_in(text).map(entry => entry.name) == ["C"]
 }
 
@@ -101,24 +91,25 @@ test "whatever a spreadsheet has in another column, short of dittos, it gives th
   text = "{if has_mark { "\u{feff}" } else { "" }}{writer.take_text()}"
   header_line = 1 + Int(has_blank_row)
   if looks_like_dittos(heading, separator) {
-    expect mistakes_in(text) == ["{header_line}: {ditto}"]
+    expect row_mistakes_in(text) == ["{header_line}: {ditto}"]
     return
   }
 
   if looks_like_dittos(cell, separator) {
-    expect mistakes_in(text)
+    expect row_mistakes_in(text)
       == ["{header_line + 1 + heading.count(piece => piece is :line_feed)}: {ditto}"]
     return
   }
 
-  expect mistakes_in(text) == []
+  expect row_mistakes_in(text) == []
   expect entries_in(text).map(entry => (entry.name, entry.parents))
     == [("C", Parents { seed: "S", pollen: :lot("P") })]
 }
 
 test "a quote is read only if it's doubled in a quoted cell" {
   expect entries_in(header + `Roma,,,,"6"" fruit"`)[0].note == `6" fruit`
-  expect mistakes_in(header + "A\nRoma,,,,6\" fruit") == ["3: an unquoted cell contains a quote"]
+  expect row_mistakes_in(header + "A\nRoma,,,,6\" fruit")
+    == ["3: an unquoted cell contains a quote"]
 }
 
 // A mark in one of a notebook's cells, other than a lot's name. Row 0 is the header.
@@ -130,18 +121,18 @@ test "no notebook with ditto marks is read, wherever they are" (first: Ditto, re
     ["lot", "season", "bed", "row", "seed parent", "pollen parent", "note"],
   ]
   for name in ["C", "D", "E"] { rows.push([name, "2020", "north", "1", "A", "B", "tall"]) }
-  expect mistakes_in(rows.map(row => row.join(separator)).join(ending)) == []
+  expect row_mistakes_in(rows.map(row => row.join(separator)).join(ending)) == []
 
   for mark in [first] + rest {
     cell = "{" ".repeat(Int(mark.space_before))}\"{" ".repeat(Int(mark.space_after))}"
     rows[mark.row % 4][1 + mark.column % 6] = cell
   }
 
-  expect mistakes_in(rows.map(row => row.join(separator)).join(ending)) != []
+  expect row_mistakes_in(rows.map(row => row.join(separator)).join(ending)) != []
 }
 
 fn is_taken_for_dittos(cell: Str) -> Bool {
-  mistakes = mistakes_in("{header}A,,,,\"{cell}\"")
+  mistakes = row_mistakes_in("{header}A,,,,\"{cell}\"")
   expect mistakes == [] or mistakes == ["2: {ditto}"]
   not mistakes.is_empty()
 }
@@ -164,19 +155,20 @@ test is_taken_for_dittos {
 test "every row with ditto marks is reported, even a header or one that looks blank" {
   text = "{header}\",\"\nA,soon\nB,,\",\nC,,\"\nD,\",\"".replace(",", each(",", "\t"))
   soon = `3: "soon" isn't a season such as 2021, 2021 spring or 2021-2`
-  expect mistakes_in(text) == ["2: {ditto}", soon, "4: {ditto}", "6: {ditto}"]
-  expect mistakes_in(`lot;season;";";seed parent;pollen parent`) == ["1: {ditto}"]
+  expect row_mistakes_in(text) == ["2: {ditto}", soon, "4: {ditto}", "6: {ditto}"]
+  expect row_mistakes_in(`lot;season;";";seed parent;pollen parent`) == ["1: {ditto}"]
 }
 
 test "a line that ends in CR alone is refused" {
-  expect mistakes_in("{header}A\n".replace("\n", "\r")) == ["1: a CR isn't followed by an LF"]
-  expect mistakes_in(header + "A\nB\rC") == ["3: a CR isn't followed by an LF"]
+  expect row_mistakes_in("{header}A\n".replace("\n", "\r")) == ["1: a CR isn't followed by an LF"]
+  expect row_mistakes_in(header + "A\nB\rC") == ["3: a CR isn't followed by an LF"]
 }
 
 test "a header needs each column once" {
-  expect mistakes_in("lot,season,seed parent\nA") == [`1: the header has no "pollen parent" column`]
-  expect mistakes_in(`"name";"year"`) == [`1: the header has no "lot" column`]
-  expect mistakes_in("lot," + header) == [`1: the header has more than one "lot" column`]
+  expect row_mistakes_in("lot,season,seed parent\nA")
+    == [`1: the header has no "pollen parent" column`]
+  expect row_mistakes_in(`"name";"year"`) == [`1: the header has no "lot" column`]
+  expect row_mistakes_in("lot," + header) == [`1: the header has more than one "lot" column`]
 }
 
 test "every row's mistake is reported" {
@@ -190,7 +182,7 @@ test "every row's mistake is reported" {
     G,2020,A,B,tall, late
     H,2020,"A
     """
-  expect mistakes_in(header + rows) == [
+  expect row_mistakes_in(header + rows) == [
     "2: the lot has no name",
     `3: "Self" is a word for a kind of pollen, so it can't name a lot`,
     `4: "C" has parents, so it needs a season`,

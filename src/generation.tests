@@ -137,6 +137,6 @@ test "every lot has the model's label, folded or not" (moves: List<Move>) {
   expect_model_labels(helpers.breed(moves))
 }
 
-test "so does every lot of a family that's closely inbred" (matings: List<helpers.Mating>) {
+test "every lot of a closely inbred family has the model's label" (matings: List<helpers.Mating>) {
   expect_model_labels(helpers.inbreed(matings))
 }

@@ -1,11 +1,55 @@
+import ./entry { Entry }
+import ./mistake { Mistakes }
+import ./notebook { Notebook }
 import ./scheme { Scheme }
+import ./spreadsheet
 import ./tracing
 
-// `rows` are a notebook's, without its header.
+pub const header = "lot,season,seed parent,pollen parent,note\n"
+
+// Rows with backcrosses to renewed seed, an inbred line, two F1 sisters and a year of unknown
+// pollen.
+pub const squash = """
+  Waltham,,,,butternut; recurrent parent
+  Nigerian Local,,,,virus resistant
+  Honeynut
+  15-1,2015 summer,Waltham,Nigerian Local,F1
+  16-3,2016 summer,15-1,Waltham,BC1
+  Waltham-16,2016 summer,Waltham,self,seed increase
+  16-W2,2016 winter,Waltham-16,16-3,BC2
+  17-5,2017 summer,16-W2,Waltham-16,BC3
+  17-W1,2017 winter,17-5,Waltham-16,BC4
+  18-2,2018 summer,17-W1,self,screened for virus
+  19-7,2019 summer,18-2,sib
+  20-4,2020 summer,19-7,sib
+  21-4,2021 summer,20-4,sib
+  22-1,2022 summer,21-4,Honeynut
+  22-2,2022 summer,Honeynut,21-4,reciprocal
+  23-9,2023 summer,22-1,22-2
+  24-1,2024 summer,23-9,OP
+  25-1,2025 summer,24-1,self
+  26-1,2026 summer,25-1,self,candidate
+  """
+
+// In these helpers, `text` is a whole file, and `rows` are a notebook's without its header.
+pub fn entries_in(text: Str) -> List<Entry> { entry.read_all(spreadsheet.split(text)) }
+
+pub fn notebook_of(rows: Str) -> Notebook { notebook.of(entries_in(header + rows)) }
+
 pub fn scheme_of(rows: Str, name: Str, is_short: Bool = false) -> Scheme {
-  text = "lot,season,seed parent,pollen parent,note\n{rows}"
-  tracing.scheme_of(text, name, is_short) else panic("a test names one of its lots")
+  tracing.scheme_of(header + rows, name, is_short) else panic("a test names one of its lots")
 }
+
+// Each mistake that the step fails with, as "line: message".
+pub fn mistakes_from<T>(step: fn() -> T fails Mistakes) -> List<Text> {
+  _ = step() catch e { return e.all.map(each => "{each.line}: {each.message}") }
+  []
+}
+
+// The mistakes that are found in reading each row by itself, when parents needn't have rows.
+pub fn row_mistakes_in(text: Str) -> List<Text> { mistakes_from(() => entries_in(text)) }
+
+pub fn mistakes_in(rows: Str) -> List<Text> { mistakes_from(() => notebook_of(rows)) }
 
 // What a made-up breeder does next, mostly with the newest lot so that runs are common.
 pub type Action =

@@ -1,10 +1,9 @@
 // These tests run the real main on a simulated machine.
 import sim
 import server/scenarios { CommandResult, check_all_or_nothing, read_file, run_command, write_file }
-import ./helpers { Move }
+import ./helpers { Move, header }
 
-const book = """
-  lot,season,seed parent,pollen parent,note
+const book = header + """
   Red,,,,bought
   Wild,2019
   F1,2020,Wild,Red
@@ -68,7 +67,6 @@ test "the notebook is never overwritten" with scenarios {
 
 test "another notebook isn't overwritten" with scenarios {
   with_tool(() => {
-    header = "lot,season,seed parent,pollen parent\n"
     write_file("squash.csv", header + "Waltham,,,\nHoneynut,,,\n20-1,2020,Waltham,Honeynut\n")
     write_file("corn.csv", header + "Bantam,,,\nc1,2021,Bantam,self\n")
     expect run_command("squash.csv 20-1 -o corn.csv") == not_a_chart()
@@ -294,33 +292,15 @@ test "marks change nothing, anywhere in the notebook or the lot" (marks: List<(u
 
 // `rows` are a notebook's, without its header.
 fn expect_outline(rows: Str, args: Str, expected: Str) {
-  input = "lot,season,seed parent,pollen parent,note\n{rows}"
+  input = header + rows
   with_tool(() => {
     expect run_command("- {args} --text", input: input) == CommandResult { stdout: expected }
   })
 }
 
 test "--short folds a squash's quiet years, and leaves its backcrosses" with scenarios {
-  rows = """
-    Waltham,,,,butternut; recurrent parent
-    Nigerian Local,,,,virus resistant
-    Honeynut
-    15-1,2015 summer,Waltham,Nigerian Local,F1
-    16-3,2016 summer,15-1,Waltham,BC1
-    Waltham-16,2016 summer,Waltham,self,seed increase
-    16-W2,2016 winter,Waltham-16,16-3,BC2
-    17-5,2017 summer,16-W2,Waltham-16,BC3
-    17-W1,2017 winter,17-5,Waltham-16,BC4
-    18-2,2018 summer,17-W1,self,screened for virus
-    19-7,2019 summer,18-2,sib
-    20-4,2020 summer,19-7,sib
-    21-4,2021 summer,20-4,sib
-    22-1,2022 summer,21-4,Honeynut
-    22-2,2022 summer,Honeynut,21-4,reciprocal
-    23-9,2023 summer,22-1,22-2
-    """
   expect_outline(
-    rows,
+    helpers.squash,
     "23-9 --short",
     """
       Undated
@@ -568,8 +548,7 @@ test "the outline's words for pollen can be written in the notebook" with scenar
 }
 
 test "unknown pollen can't be given a row" with scenarios {
-  input = """
-    lot,season,seed parent,pollen parent
+  input = header + """
     Kale,,,
     unknown pollen,,,
     20-1,2020,Kale,unknown pollen

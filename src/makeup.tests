@@ -52,28 +52,7 @@ fn backcrosses_in(chart: Scheme) -> List<scheme.Step?> {
 }
 
 test "a squash whose recurrent parent was renewed, and which was left open" {
-  rows = """
-    Waltham,,,,butternut; recurrent parent
-    Nigerian Local,,,,virus resistant
-    Honeynut
-    15-1,2015 summer,Waltham,Nigerian Local,F1
-    16-3,2016 summer,15-1,Waltham,BC1
-    Waltham-16,2016 summer,Waltham,self,seed increase
-    16-W2,2016 winter,Waltham-16,16-3,BC2
-    17-5,2017 summer,16-W2,Waltham-16,BC3
-    17-W1,2017 winter,17-5,Waltham-16,BC4
-    18-2,2018 summer,17-W1,self,screened for virus
-    19-7,2019 summer,18-2,sib
-    20-4,2020 summer,19-7,sib
-    21-4,2021 summer,20-4,sib
-    22-1,2022 summer,21-4,Honeynut
-    22-2,2022 summer,Honeynut,21-4,reciprocal
-    23-9,2023 summer,22-1,22-2
-    24-1,2024 summer,23-9,OP
-    25-1,2025 summer,24-1,self
-    26-1,2026 summer,25-1,self,candidate
-    """
-  expect outline_of(rows, "26-1") == """
+  expect outline_of(helpers.squash, "26-1") == """
     Undated
       Waltham = founder  (butternut; recurrent parent)
       Nigerian Local = founder  (virus resistant)

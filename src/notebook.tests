@@ -1,16 +1,7 @@
-import ./spreadsheet
-
-const header = "lot,season,seed parent,pollen parent\n"
-
-fn parse(text: Str) -> Notebook { of(entry.read_all(spreadsheet.split(text))) }
+import ./helpers { mistakes_in, notebook_of }
 
 fn history(rows: Str, name: Str) -> List<Lot> {
-  (parse(header + rows).history_of(name) else panic("the test names one of its lots")).lots
-}
-
-fn mistakes_in(rows: Str) -> List<Text> {
-  _ = parse(header + rows) catch e { return e.all.map(each => "{each.line}: {each.message}") }
-  []
+  (notebook_of(rows).history_of(name) else panic("the test names one of its lots")).lots
 }
 
 test "a history has just the lot and its ancestors, oldest first" {
@@ -45,12 +36,12 @@ test origin_with_pollen {
 
 test "a name is found whatever its case and spacing" {
   expect history("Cœur de Bœuf", " CŒUR  de bœuf ")[0].name == "Cœur de Bœuf"
-  expect parse(header + "A").history_of("B") is none
+  expect notebook_of("A").history_of("B") is none
 }
 
 test "accents matter in a name, and so does whether there's a space" {
   (name, typed) = each(("PI 128216", "PI128216"), ("Ντομάτα", "ΝΤΟΜΑΤΑ"), ("Rosé", "Rose"))
-  expect parse(header + name).history_of(typed) is none
+  expect notebook_of(name).history_of(typed) is none
   expect mistakes_in("{name}\n{typed}") == []
 }
 
@@ -92,7 +83,7 @@ test "names match just if they have the same letters, however those are written"
     expect history("{name}\nX,2020,{typed},{typed}", "X").map(lot => lot.name) == [name, "X"]
     expect mistakes_in("{name}\n{typed}") == ["3: \"{typed}\" is already on line 2"]
   } else {
-    expect parse(header + name).history_of(typed) is none
+    expect notebook_of(name).history_of(typed) is none
     expect mistakes_in("{name}\n{typed}") == []
   }
 }

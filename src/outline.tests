@@ -312,7 +312,8 @@ test "a name's direction marks stay inside its brackets" {
 }
 
 fn outline_or_mistakes(rows: Str, name: Str) -> Text {
-  render(helpers.scheme_of(rows, name)) catch e { e.all.map(mistake => mistake.message).join("\n") }
+  mistakes = helpers.mistakes_in(rows)
+  if mistakes.is_empty() { render(helpers.scheme_of(rows, name)) } else { mistakes.join("\n") }
 }
 
 // The words are taken from the outline, so this covers any that it's given later.

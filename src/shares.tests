@@ -39,7 +39,9 @@ test "the shares are the model's, and add up to the whole" (moves: List<Move>) {
   expect_model_shares(helpers.breed(moves))
 }
 
-test "so are those of a family that's closely inbred" (matings: List<helpers.Mating>) {
+test "a closely inbred family's shares are the model's, and add up to the whole" (
+  matings: List<helpers.Mating>,
+) {
   expect_model_shares(helpers.inbreed(matings))
 }
 

@@ -80,8 +80,7 @@ test "a lot and its repeats share a color that other lots don't have" {
   expect picture.count("class=\"{kind}\"") == 1 and picture.count("class=\"lot\"") == 2
 }
 
-const every_kind_of_row = """
-  lot,season,seed parent,pollen parent,note
+const every_kind_of_row = helpers.header + """
   A,,,,"a, b"
   B,2019 fall
   C,2020-1,A,B

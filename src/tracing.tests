@@ -16,9 +16,9 @@ table Contradiction | row: Str {
   no_seed           | "Bad,2000,,L0"
 }
 
-fn refused_lines(rows: [Text]) -> List<Int> {
-  _ = helpers.scheme_of(rows.join("\n"), "L1") catch e { return e.all.map(mistake => mistake.line) }
-  []
+fn refused_lines(rows: [Text]) -> List<Int?> {
+  mistakes = helpers.mistakes_from(() => helpers.scheme_of(rows.join("\n"), "L1"))
+  mistakes.map(mistake => mistake.cut(':').0.to_int())
 }
 
 test "one wrong row anywhere is refused by its line, and the rest are accepted" (
