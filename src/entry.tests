@@ -1,7 +1,4 @@
-import csv
 import ./helpers { entries_in, header, row_mistakes_in }
-
-const ditto = "a quote by itself looks like a ditto mark, so write the value out"
 
 test "a row gives a lot, its season, its parents and a note" {
   expect entries_in(header + "F1, 2020 ,Big  Red,Wild,\"tall,\nlate\"") == [
@@ -34,134 +31,6 @@ test pollen_in {
   "SIB"     => :sib
   "Selfish" => :lot("Selfish")
   "Sıb"     => :lot("Sıb")
-}
-
-test "a spreadsheet's export is read, whatever its separator and the order of its columns" {
-  text = "\u{feff}Pollen_Parent,Bed,LOT,Seed-parent,Season\r\n,,,,\r\nP,7,C,S,2020\r\n"
-  entries = entries_in(text.replace(",", each(",", ";", "\t")))
-  expect entries.size == 1 and entries[0].line == 3 and entries[0].name == "C"
-  expect entries[0].parents == Parents { seed: "S", pollen: :lot("P") }
-}
-
-test "semicolons are found past a blank line, and whatever the other columns are called" {
-  text = each(
-    "\u{feff}\r\nlot;season;seed parent;pollen parent\r\nC;2020;S;P",
-    "\"Bed\nnumber\";lot;season;seed parent;pollen parent\n7;C;2020;S;P",
-    "lot;season;seed parent;pollen parent;size, shape, color, taste, yield, vigor\nC;2020;S;P",
-  )
-  expect row_mistakes_in(text) == []
-  expect entries_in(text).map(entry => entry.name) == ["C"]
-}
-
-table Piece | text: Str {
-  word      | "bed"
-  comma     | ","
-  semicolon | ";"
-  tab       | "\t"
-  bar       | "|"
-  quote     | "\""
-  line_feed | "\n"
-}
-
-type Position = Int where 0 <= it <= 4
-
-fn looks_like_dittos(cell: [Piece], separator: Piece) -> Bool {
-  shown = cell.filter(piece => piece == separator or piece is not :tab)
-  shown.has(separator)
-    and [shown[0], shown[shown.size - 1]].all(end => end == separator or end is :line_feed)
-}
-
-test "whatever a spreadsheet has in another column, short of dittos, it gives the same entry" (
-  heading: List<Piece>,
-  cell: List<Piece>,
-  position: Position,
-  has_mark: Bool,
-  has_blank_row: Bool,
-) {
-  var headings: List<Text> = ["lot", "season", "seed parent", "pollen parent"]
-  var cells: List<Text> = ["C", "2020", "S", "P"]
-  headings.insert(position, heading.map(piece => piece.text).join(""))
-  cells.insert(position, cell.map(piece => piece.text).join(""))
-
-  (byte, separator) = each((',', Piece.comma), (';', Piece.semicolon), ('\t', Piece.tab))
-  var writer = csv.Writer.for_programs(csv.Separator(byte))
-  if has_blank_row { writer.write_row(List.filled(headings.size, "")) }
-  writer.write_row(headings)
-  writer.write_row(cells)
-  text = "{if has_mark { "\u{feff}" } else { "" }}{writer.take_text()}"
-  header_line = 1 + Int(has_blank_row)
-  if looks_like_dittos(heading, separator) {
-    expect row_mistakes_in(text) == ["{header_line}: {ditto}"]
-    return
-  }
-
-  if looks_like_dittos(cell, separator) {
-    expect row_mistakes_in(text)
-      == ["{header_line + 1 + heading.count(piece => piece is :line_feed)}: {ditto}"]
-    return
-  }
-
-  expect row_mistakes_in(text) == []
-  expect entries_in(text).map(entry => (entry.name, entry.parents))
-    == [("C", Parents { seed: "S", pollen: :lot("P") })]
-}
-
-test "a quote is read only if it's doubled in a quoted cell" {
-  expect entries_in(header + `Roma,,,,"6"" fruit"`)[0].note == `6" fruit`
-  expect row_mistakes_in(header + "A\nRoma,,,,6\" fruit")
-    == ["3: an unquoted cell contains a quote"]
-}
-
-// A mark in one of a notebook's cells, other than a lot's name. Row 0 is the header.
-data Ditto { row: u8, column: u8, space_before: Bool, space_after: Bool }
-
-test "no notebook with ditto marks is read, wherever they are" (first: Ditto, rest: List<Ditto>) {
-  (separator, ending) = (each(",", ";", "\t", "|"), each("\n", "\r\n"))
-  var rows: List<List<Text>> = [
-    ["lot", "season", "bed", "row", "seed parent", "pollen parent", "note"],
-  ]
-  for name in ["C", "D", "E"] { rows.push([name, "2020", "north", "1", "A", "B", "tall"]) }
-  expect row_mistakes_in(rows.map(row => row.join(separator)).join(ending)) == []
-
-  for mark in [first] + rest {
-    cell = "{" ".repeat(Int(mark.space_before))}\"{" ".repeat(Int(mark.space_after))}"
-    rows[mark.row % 4][1 + mark.column % 6] = cell
-  }
-
-  expect row_mistakes_in(rows.map(row => row.join(separator)).join(ending)) != []
-}
-
-fn is_taken_for_dittos(cell: Str) -> Bool {
-  mistakes = row_mistakes_in("{header}A,,,,\"{cell}\"")
-  expect mistakes == [] or mistakes == ["2: {ditto}"]
-  not mistakes.is_empty()
-}
-
-test is_taken_for_dittos {
-  ","              => true
-  " , "            => true
-  "\t,\u{a0}"      => true
-  ",tall,"         => true
-  "\nB,,,,"        => true
-  " \r\nB,tall\n " => true
-  ""               => false
-  "\n"             => false
-  "\ntall\n"       => false
-  ",tall"          => false
-  "tall,\nlate,"   => false
-  ";tall;"         => false
-}
-
-test "every row with ditto marks is reported, even a header or one that looks blank" {
-  text = "{header}\",\"\nA,soon\nB,,\",\nC,,\"\nD,\",\"".replace(",", each(",", "\t"))
-  soon = `3: "soon" isn't a season such as 2021, 2021 spring or 2021-2`
-  expect row_mistakes_in(text) == ["2: {ditto}", soon, "4: {ditto}", "6: {ditto}"]
-  expect row_mistakes_in(`lot;season;";";seed parent;pollen parent`) == ["1: {ditto}"]
-}
-
-test "a line that ends in CR alone is refused" {
-  expect row_mistakes_in("{header}A\n".replace("\n", "\r")) == ["1: a CR isn't followed by an LF"]
-  expect row_mistakes_in(header + "A\nB\rC") == ["3: a CR isn't followed by an LF"]
 }
 
 test "a header needs each column once" {

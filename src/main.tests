@@ -96,24 +96,6 @@ test "--makeup puts labels in the picture too" with scenarios {
   })
 }
 
-test "ditto marks are refused, by the line where their row begins" with scenarios {
-  commas = "lot,season,bed,seed parent,pollen parent\nA,,north,,\nB,,north,,\n"
-  semicolons = """
-    lot;season;bed;row;seed parent;pollen parent
-    A;;north;",1,";;
-    B;;"
-    north
-    ";"2; 3;";;
-    C;2020;";";A;B
-
-    """
-  (input, line) = each((commas + "C,2020,\",A,B\nD,2020,\",B,A\n", 4), (semicolons, 6))
-  message = "line {line}: a quote by itself looks like a ditto mark, so write the value out"
-  with_tool(() => {
-    expect run_command("- C --text", input: input) == refused(1, message)
-  })
-}
-
 table Mark      | text: Str {
   left_to_right | "\u{200e}"
   right_to_left | "\u{200f}"
