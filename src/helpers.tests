@@ -1,6 +1,7 @@
 import ./entry { Entry }
 import ./mistake { Mistakes }
 import ./notebook { Notebook }
+import ./pedigree { Lot }
 import ./scheme { Scheme }
 import ./spreadsheet
 import ./tracing
@@ -35,6 +36,10 @@ pub const squash = """
 pub fn entries_in(text: Str) -> List<Entry> { entry.read_all(spreadsheet.split(text)) }
 
 pub fn notebook_of(rows: Str) -> Notebook { notebook.of(entries_in(header + rows)) }
+
+pub fn history(rows: Str, name: Str) -> List<Lot> {
+  (notebook_of(rows).history_of(name) else panic("the test names one of its lots")).lots
+}
 
 pub fn scheme_of(rows: Str, name: Str, is_short: Bool = false) -> Scheme {
   tracing.scheme_of(header + rows, name, is_short) else panic("a test names one of its lots")

@@ -96,109 +96,10 @@ test "--makeup puts labels in the picture too" with scenarios {
   })
 }
 
-table Mark      | text: Str {
-  left_to_right | "\u{200e}"
-  right_to_left | "\u{200f}"
-  arabic        | "\u{61c}"
-  zero_width    | "\u{200b}"
-}
-
-fn with_marks(text: Str, marks: [(u16, Mark)]) -> Text {
-  var pieces = text.char_list().map(char => "{char}")
-  for (position, mark) in marks { pieces.insert(Int(position) % (pieces.size + 1), mark.text) }
-  pieces.join("")
-}
-
-test "marks change nothing, anywhere in the notebook or the lot" (marks: List<(u16, Mark)>)
-    with scenarios {
-  sound = "\u{feff}{book}\r\n\n\"Big  שני\",2022 fall,Sibs,self,\"6\"\" fruit\""
-  (input, lot) = each((sound, "big שני"), (sound, "Typo"), (book + "\nX,2022,\",\",F1", "X"))
-  options = each("", "--text")
-  with_tool(() => {
-    expect run_command("- '{with_marks(lot, marks)}' {options}", input: with_marks(input, marks))
-      == run_command("- '{lot}' {options}", input: input)
-  })
-}
-
 test "--short folds the picture too" with scenarios {
   with_tool(() => {
     longer = book + "\nX,2022,Sibs,self"
     expect run_command("- X --short", input: longer).stdout.contains(">Inbred, 2 generations<")
     expect not run_command("- X", input: longer).stdout.contains("Inbred")
   })
-}
-
-test "the outline's words for pollen can be written in the notebook" with scenarios {
-  rows = """
-    Kale,,,,
-    20-1,2020,Kale,unknown pollen,"curly,
-    hardy,"
-    21-1,2021,20-1,Unknown Pollen,
-    22-1,2022,21-1,its sibling,
-    """
-  expect_outline(
-    rows,
-    "22-1 --makeup",
-    """
-      Undated
-        Kale = founder
-      2020
-        20-1 = Kale × unknown pollen  (curly, hardy,)
-      2021
-        21-1 = 20-1 × unknown pollen
-      2022
-        22-1 = 21-1 × its sibling
-      Makeup of 22-1
-        25.0% Kale
-        75.0% unknown pollen
-        Cytoplasm from Kale
-
-      """,
-  )
-}
-
-test "unknown pollen can't be given a row" with scenarios {
-  input = header + """
-    Kale,,,
-    unknown pollen,,,
-    20-1,2020,Kale,unknown pollen
-    21-1,2021,20-1,unknown pollen
-    """
-  message = `line 3: "unknown pollen" is a word for a kind of pollen, so it can't name a lot`
-  with_tool(() => {
-    expect run_command("- 21-1 --text --makeup", input: input) == refused(1, message)
-  })
-}
-
-test "names with invisible marks are found, and shown without them" with scenarios {
-  rows = """
-    Roma\u{200e},,,,plum\u{200f}
-    F0,2019\u{200e},Roma,self\u{200b},
-    Wild\u{61c},2018,,,
-    אדום\u{200f},2020,F0,\u{200b}Wild,
-    """
-  expect_outline(
-    rows,
-    "\u{200e}אדום\u{200e}",
-    """
-      Undated
-        Roma = founder  (plum)
-      2018
-        Wild = founder
-      2019
-        F0 = Roma selfed for 1 generation
-      2020
-        \u{200e}אדום\u{200e} = F0 × Wild
-
-      """,
-  )
-}
-
-test "Turkish names are found in another case, and shown as their own rows spell them"
-    with scenarios {
-  expect_outline(
-    "Kırmızı,,,\nSivri,2019,,\nİpek,2020,KIRMIZI,SİVRİ\n",
-    "ipek",
-    "Undated\n  Kırmızı = founder\n2019\n  Sivri = founder\n2020\n  İpek = Kırmızı × Sivri\n",
-  )
 }

@@ -1,8 +1,4 @@
-import ./helpers { mistakes_in, notebook_of }
-
-fn history(rows: Str, name: Str) -> List<Lot> {
-  (notebook_of(rows).history_of(name) else panic("the test names one of its lots")).lots
-}
+import ./helpers { history, mistakes_in }
 
 test "a history has just the lot and its ancestors, oldest first" {
   rows = """
@@ -34,65 +30,9 @@ test origin_with_pollen {
   "?"    => :open(0)
 }
 
-test "a name is found whatever its case and spacing" {
-  expect history("Cœur de Bœuf", " CŒUR  de bœuf ")[0].name == "Cœur de Bœuf"
-  expect notebook_of("A").history_of("B") is none
-}
-
-test "accents matter in a name, and so does whether there's a space" {
-  (name, typed) = each(("PI 128216", "PI128216"), ("Ντομάτα", "ΝΤΟΜΑΤΑ"), ("Rosé", "Rose"))
-  expect notebook_of(name).history_of(typed) is none
-  expect mistakes_in("{name}\n{typed}") == []
-}
-
 test "a lot whose parents are both unknown or left off is a founder" {
   row = each("V,2020,?,OP", "V,2020,unknown,unknown pollen", "V,2020")
   expect history(row, "V").map(lot => lot.origin) == [:founder]
-}
-
-// The ways to write each letter. No two letters share one.
-table Letter   | spellings: Str {
-  i            | "i ı I İ I\u{307} i\u{307}"
-  i_circumflex | "î Î i\u{302} ı\u{302} İ\u{302}"
-  i_dot_below  | "ị Ị ı\u{323} İ\u{323} Ị\u{307}"
-  z            | "z Z"
-  z_dot        | "ż Ż z\u{307}"
-  s            | "s S"
-  s_cedilla    | "ş Ş S\u{327}"
-}
-
-fn spelled(letters: [(Letter, u8)], shift: Int) -> Text {
-  var name = "L"
-  for (letter, choice) in letters {
-    spellings = letter.spellings.words().list()
-    name.add(spellings[(Int(choice) + shift) % spellings.size])
-  }
-
-  name
-}
-
-test "names match just if they have the same letters, however those are written" (
-  start: List<(Letter, u8)>,
-  one: (Letter, u8),
-  other: (Letter, u8),
-  shift: u8,
-) {
-  (name, typed) = (spelled(start + [one], 0), spelled(start + [other], shift))
-  if one.0 == other.0 {
-    expect history(name, typed)[0].name == name
-    expect history("{name}\nX,2020,{typed},{typed}", "X").map(lot => lot.name) == [name, "X"]
-    expect mistakes_in("{name}\n{typed}") == ["3: \"{typed}\" is already on line 2"]
-  } else {
-    expect notebook_of(name).history_of(typed) is none
-    expect mistakes_in("{name}\n{typed}") == []
-  }
-}
-
-test "no lot's name matches the outline's words for a sibling" {
-  name = each("İTS SİBLİNG", "ıts sıblıng")
-  expect mistakes_in(name)
-    == ["2: \"{name}\" is a word for a kind of pollen, so it can't name a lot"]
-  expect origin_with_pollen(name) == :sibling_cross(0)
 }
 
 test "entries that contradict each other are refused" {

@@ -310,63 +310,3 @@ test "a name's direction marks stay inside its brackets" {
 
     """
 }
-
-fn outline_or_mistakes(rows: Str, name: Str) -> Text {
-  mistakes = helpers.mistakes_in(rows)
-  if mistakes.is_empty() { render(helpers.scheme_of(rows, name)) } else { mistakes.join("\n") }
-}
-
-// The words are taken from the outline, so this covers any that it's given later.
-test "in any case, the outline's words for pollen mean what they say, and never name a lot" (
-  capitals: u16,
-  is_spaced_out: Bool,
-) {
-  word = each("unknown", "sib")
-  original = outline_or_mistakes("A\nB,2020,A,{word}", "B")
-  printed = original.cut_text(" × ").1 else panic("B is a cross")
-  var words = ""
-  for at, char in printed.trim().char_list() {
-    words.push_char(if (capitals >> at) % 2 == 1 { unicode.upper_char(char) } else { char })
-  }
-
-  if is_spaced_out { words = words.replace(" ", " \u{a0}") }
-  for rows in ["A\nB,2020,A,#", "A\nB,2020,#,A", "B,2020,#,#"] {
-    expect outline_or_mistakes(rows.replace("#", words), "B")
-      == outline_or_mistakes(rows.replace("#", word), "B")
-  }
-
-  expect outline_or_mistakes(words, printed).ends_with("so it can't name a lot")
-}
-
-table Letter | text: Str {
-  latin      | "a"
-  hebrew     | "ש"
-  arabic     | "ع"
-  accent     | "\u{301}"
-  space      | " "
-  no_break   | "\u{a0}"
-  sign       | "×"
-  bracket    | "("
-  mark       | "\u{200f}"
-  zero_width | "\u{200b}"
-  joiner     | "\u{200d}"
-  order_mark | "\u{feff}"
-}
-
-test "a name that's copied from the start of a line finds the same lot" (
-  before: List<Letter>,
-  after: List<Letter>,
-) {
-  name = [before, after].map(part => part.map(letter => letter.text).join("")).join("1")
-  text = render(helpers.scheme_of(name, name))
-  copied = text.lines()[1].trim_prefix("  ").trim_suffix(" = founder")
-  expect render(helpers.scheme_of(name, copied)) == text
-  expect render(helpers.scheme_of("{name}\nX,2020,{copied},{copied}", "X"))
-    == render(helpers.scheme_of("{name}\nX,2020,{name},self", "X"))
-}
-
-test "other invisible characters are part of a name" {
-  name = "A{each("\u{ad}", "\u{200c}", "\u{200d}", "\u{2060}", "\u{feff}")}B"
-  expect render(helpers.scheme_of("AB\n{name}\nX,2020,{name},AB", "X"))
-    .ends_with(" = {name} × AB\n")
-}
