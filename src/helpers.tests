@@ -8,6 +8,9 @@ import ./tracing
 
 pub const header = "lot,season,seed parent,pollen parent,note\n"
 
+// The rows of two tomatoes and their F1.
+pub const tomatoes = "Roma,,,,\nWild,2019,,,\nF1,2020,Wild,Roma,\n"
+
 // Rows with backcrosses to renewed seed, an inbred line, two F1 sisters and a year of unknown
 // pollen.
 pub const squash = """

@@ -1,6 +1,6 @@
 // Tests the command line, by running the real main on a simulated machine. Other modules' tests run
 // it with the helpers that are `pub` here.
-import server/scenarios { CommandResult, check_all_or_nothing, read_file, run_command }
+import server/scenarios { CommandResult, check_all_or_nothing, read_file, run_command, write_file }
 import ./helpers { header }
 
 pub const book = header + """
@@ -45,6 +45,29 @@ test "an outline is printed, from a file or from standard input" with scenarios 
     expect run_command("book.csv F1 --text") == CommandResult { stdout: f1_outline }
     later = "2021\n  Bees = F1 × unknown pollen\n  Sibs = Bees × its sibling\n"
     expect run_command("- sibs --text", input: book) == CommandResult { stdout: f1_outline + later }
+  })
+}
+
+test "a lot whose name begins with a dash can be given after --" with scenarios {
+  rows = """
+    -7,2020 winter,c,self,greenhouse
+    c,Autumn 2020,b,sib,
+    b,2020 fall,a,?,
+    a,2020 spring,?,OP,volunteer
+    """
+  expected = """
+    2020 spring
+      a = founder  (volunteer)
+    2020 fall
+      b = a × unknown pollen
+      c = b × its sibling
+    2020 winter
+      -7 = c selfed for 1 generation  (greenhouse)
+
+    """
+  with_tool(() => {
+    write_file("book.csv", header + rows)
+    expect run_command("book.csv --text -- -7") == CommandResult { stdout: expected }
   })
 }
 

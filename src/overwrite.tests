@@ -17,6 +17,24 @@ test "the notebook is never overwritten" with scenarios {
   })
 }
 
+test "a notebook's mistakes are told before any objection to -o" with scenarios {
+  sound = header + helpers.tomatoes
+  mistakes = """
+    line 5: "ROMA" is already on line 2
+    scheme: line 6: the parent "Rmoa" has no row of its own
+    """
+  (text, expected) = each(
+    (sound + "ROMA,,,,\nG,2021,F1,Rmoa,\n", refused(1, mistakes)),
+    (sound, refused(2, "--out would overwrite the notebook")),
+  )
+
+  with_tool(() => {
+    write_file("book.csv", text)
+    expect run_command("book.csv F1 -o {each("book.csv", "./book.csv")}") == expected
+    expect read_file("book.csv") == text
+  })
+}
+
 test "another notebook isn't overwritten" with scenarios {
   with_tool(() => {
     write_file("squash.csv", header + "Waltham,,,\nHoneynut,,,\n20-1,2020,Waltham,Honeynut\n")
@@ -82,6 +100,31 @@ test "any earlier chart or empty file is replaced" (moves: List<Move>) with scen
   with_tool(() => {
     expect save_over(each("", any_chart_of(moves))) == CommandResult {}
     expect read_file("target") == f1_outline
+  })
+}
+
+test "an earlier outline is replaced, unless a line has been added to it" with scenarios {
+  earlier = """
+    Undated
+      Opalka = founder
+    2018
+      s1 [S1] = Opalka selfed for 1 generation
+    Makeup of s1
+      100.0% Opalka
+      Cytoplasm from Opalka
+
+    """
+  annotated = earlier + "Sow s1 again in March.\n"
+  with_tool(() => {
+    write_file("book.csv", header + helpers.tomatoes)
+    write_file("old.txt", annotated)
+    expect run_command("book.csv F1 --text -o old.txt") == not_a_chart()
+    expect read_file("old.txt") == annotated
+
+    write_file("old.txt", earlier)
+    expect run_command("book.csv F1 --text -o old.txt") == CommandResult {}
+    expect read_file("old.txt")
+      == "Undated\n  Roma = founder\n2019\n  Wild = founder\n2020\n  F1 = Wild × Roma\n"
   })
 }
 

@@ -214,3 +214,43 @@ test "--short folds both of a hybrid's parent lines, and keeps its makeup" with 
       """,
   )
 }
+
+test "--short breaks a kale's line where it's used twice, and where it was left open"
+    with scenarios {
+  rows = """
+    Lacinato,,,,
+    Red Russian,2015,,,
+    k1,2016,Lacinato,sib,
+    k2,2017,k1,self,
+    k3,2018,k2,sib,
+    k4,2019,k3,sib,
+    k5,2020,k4,OP,cage torn
+    k6,2021,k5,self,
+    r1,2021,Red Russian,k2,
+    k7,2022,k6,sib,
+    k8,2023,k7,r1,
+    """
+  expect_outline(
+    rows,
+    "k8 --short",
+    """
+      Undated
+        Lacinato = founder
+      2015
+        Red Russian = founder
+      2017
+        k2 = Lacinato inbred for 2 generations, 1 by sibling cross, through k1
+      2019
+        k4 = k2 inbred for 2 generations, all by sibling cross, through k3
+      2020
+        k5 = k4 × unknown pollen  (cage torn)
+      2021
+        r1 = Red Russian × k2
+      2022
+        k7 = k5 inbred for 2 generations, 1 by sibling cross, through k6
+      2023
+        k8 = k7 × r1
+
+      """,
+  )
+}

@@ -1,4 +1,4 @@
-import server/scenarios { run_command }
+import server/scenarios { CommandResult, run_command }
 import ./entry { Parents }
 import ./helpers { entries_in, header, row_mistakes_in }
 import ./main { refused, with_tool }
@@ -10,6 +10,40 @@ test "a spreadsheet's export is read, whatever its separator and the order of it
   entries = entries_in(text.replace(",", each(",", ";", "\t")))
   expect entries.size == 1 and entries[0].line == 3 and entries[0].name == "C"
   expect entries[0].parents == Parents { seed: "S", pollen: :lot("P") }
+}
+
+test "bars can separate the cells, and the note's heading can be Notes" with scenarios {
+  lines = """
+    Notes|Pollen_Parent|Bed|LOT|Seed-parent|Season
+    |||||
+    kept, firm|b2|4|x|b4|2017-10
+    |Roma|4|b4|b3|2017-9
+    |Roma|3|b3|b2|2017-2
+    |Roma|3|b2|b1|2016-10
+    |Roma|2|b1|f|2016-2
+    |Roma|2|f|Wild|2015
+    |||Roma||2014
+    |||Wild||
+    """
+  expected = """
+    Undated
+      Wild = founder
+    2014
+      Roma = founder
+    2015
+      f = Wild × Roma
+    2016-10
+      b2 = f × Roma, backcrossed to Roma for 2 generations, through b1
+    2017-9
+      b4 = b2 × Roma, backcrossed to Roma for 2 generations, through b3
+    2017-10
+      x = b4 × b2  (kept, firm)
+
+    """
+  input = "\u{feff}{lines}\n".replace("\n", "\r\n")
+  with_tool(() => {
+    expect run_command("- x --text", input: input) == CommandResult { stdout: expected }
+  })
 }
 
 test "semicolons are found past a blank line, and whatever the other columns are called" {

@@ -35,3 +35,9 @@ test "one wrong row anywhere is refused by its line, and the rest are accepted" 
   rows.insert(at, wrong.row)
   expect refused_lines(rows) == [at + 2]
 }
+
+test "a cycle is refused, even outside the chosen lot's history" {
+  rows = helpers.tomatoes + "A,2021,F1,B,\nB,2021,A,self,\n"
+  expect helpers.mistakes_from(() => helpers.scheme_of(rows, "F1"))
+    == ["5: a lot is its own ancestor: A from B from A"]
+}
