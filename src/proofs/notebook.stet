@@ -1,4 +1,5 @@
-// Terms and lemmas that the proofs about a notebook use, and that its claims don't.
+// Terms and lemmas for the proofs about a notebook. The claims on `Notebook` and on the private
+// functions use these terms too, but those on `of` and `history_of` don't.
 part of notebook
 
 spec fn is_index_of(ids: Map<Text, Int>, entries: [Entry]) -> Bool {
