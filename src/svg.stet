@@ -15,13 +15,15 @@ const inbred_style: Html = embed "inbred_style.html"
 const tint_count = 6  // The stylesheet has this many.
 const corner = 8      // The radius of a line's turn.
 
-pub fn render(scheme: Scheme, makeup: Makeup? = none) -> Text {
+pub fn render(scheme: Scheme, makeup: Makeup? = none) -> Text { draw_picture(scheme, makeup).xml() }
+
+fn draw_picture(scheme: Scheme, makeup: Makeup?) -> Html {
   chart = layout.of(scheme, makeup)
   shares = makeup.map(added => panel.of(added, scheme))
   Page { title, summary, key, width, height, root_x, panel_top, key_top } =
     page.of(scheme, chart, shares)
   drawn_panel: Html = if shares is some(content) { draw_panel(content, panel_top) } else { "" }
-  picture: Html = """
+  """
     <svg xmlns="http://www.w3.org/2000/svg" width="{width}" height="{height}" viewBox="0 0 {width} {height}">
     <title>{title.text}</title>
     {styles_for(scheme, makeup)}<rect class="paper" width="{width}" height="{height}"/>
@@ -34,7 +36,6 @@ pub fn render(scheme: Scheme, makeup: Makeup? = none) -> Text {
     {drawn_panel}{draw_key(key, key_top)}</svg>
 
     """
-  picture.xml()
 }
 
 // A picture has the styles for a makeup or an inbred step only if it shows one.
